@@ -1,0 +1,106 @@
+// What one floor was doing on one day, worked out from its daily records alone.
+import ./trades { Trade }
+
+// Days are working days, counted from 0.
+pub type Day = Size
+
+// A daily record, which says that a crew spent the day on this floor.
+pub data Visit { day: Day, trade: Trade }
+
+// All of one floor's records, in any order. A trade finishes the floor on its last recorded day.
+pub data FloorLog { visits: List<Visit> = [] }
+
+// Who may work on a floor. Only the trade that it's open to can be blamed for that day.
+pub type Turn = open_to(Trade) | drying(Trade) | done
+
+pub type Status =
+  | unbuilt
+  | working(Trade)
+  | drying(Trade)
+  | unfinished(Trade)  // The trade began here and left, so the next one can't start.
+  | ready(Trade)       // The floor is ready for the trade, whose crew is elsewhere.
+  | done
+
+// The trade that answers for a day, which is none unless the day was wasted.
+pub fn Status.blamed(self) -> Trade? {
+  match self {
+    :unfinished(trade) | :ready(trade) => trade
+    else => none
+  }
+}
+
+// The brief's rules are stated with the next three, which share nothing with the code below.
+pub spec fn is_last_visit(log: FloorLog, visit: Visit) -> Bool {
+  every other in log.visits { other.trade != visit.trade or other.day <= visit.day }
+}
+
+pub spec fn must_dry(log: FloorLog, day: Day) -> Bool {
+  any visit in log.visits {
+    is_last_visit(log, visit) and visit.day < day <= visit.day + visit.trade.drying_days
+  }
+}
+
+// Every earlier trade has been here, has left for good, and its work is dry.
+pub spec fn prerequisites_met(log: FloorLog, trade: Trade, day: Day) -> Bool {
+  every earlier: Trade {
+    if Int(earlier) < Int(trade) {
+      (any visit in log.visits { visit.trade == earlier })
+        and (every visit in log.visits {
+          visit.trade != earlier or visit.day + earlier.drying_days < day
+        })
+    }
+  }
+}
+
+pub fn FloorLog.has_visit(self, trade: Trade, day: Day) -> Bool {
+  @visits.any(visit => visit.trade == trade and visit.day == day)
+}
+
+pub fn FloorLog.began_before(self, trade: Trade, day: Day) -> Bool {
+  @visits.any(visit => visit.trade == trade and visit.day < day)
+}
+
+pub fn FloorLog.finished_before(self, trade: Trade, day: Day) -> Bool {
+  @began_before(trade, day) and @visits.all(visit => visit.trade != trade or visit.day < day)
+}
+
+fn FloorLog.is_drying(self, trade: Trade, day: Day) -> Bool {
+  @visits.any(visit => visit.trade == trade and day - visit.day <= trade.drying_days)
+    and @finished_before(trade, day)
+}
+
+pub fn FloorLog.turn(self, day: Day) -> Turn {
+  claim (result is :drying(_)) == must_dry(self, day)
+  claim if result is :open_to(trade) { prerequisites_met(self, trade, day) }
+
+  // Drying comes first, so that it's respected even where trades worked out of order.
+  if Trade.all.first_where(trade => @is_drying(trade, day)) is some(wet) { return :drying(wet) }
+  next = Trade.all.first_where(trade => not @finished_before(trade, day)) else return :done
+  :open_to(next)
+}
+
+pub fn FloorLog.status(self, day: Day) -> Status {
+  spec is_worked = any visit in @visits { visit.day == day }
+  claim (result is :working(_)) == is_worked
+  claim if result is :working(trade) { @visits.has(Visit { day, trade }) }
+  claim (result is :drying(_)) == (must_dry(self, day) and not is_worked)
+
+  // Required drying is never waste, and nobody is blamed before they could have started.
+  claim if must_dry(self, day) { result.blamed() is none }
+  claim if result.blamed() is some(trade) { prerequisites_met(self, trade, day) }
+
+  // Nor is anyone blamed once they've finished.
+  claim if result.blamed() is some(trade) {
+    (every visit in @visits { visit.trade != trade })
+      or (any visit in @visits { visit.trade == trade and visit.day > day })
+  }
+
+  if @visits.first_where(visit => visit.day == day) is some(visit) { return :working(visit.trade) }
+  match @turn(day) {
+    :drying(trade) => :drying(trade)
+    :open_to(trade) if @began_before(trade, day) => :unfinished(trade)
+    :open_to(:concrete) => :unbuilt
+    :open_to(trade) => :ready(trade)
+    :done => :done
+  }
+}
