@@ -1,0 +1,49 @@
+// What one crew was doing on one day, worked out from the records of every floor.
+import ./floors { Day, FloorLog }
+import ./trades { Trade }
+
+// Floors are counted from 0 here, and from 1 on the page.
+pub type Floor = Size
+
+pub type CrewStatus =
+  | not_started
+  | working(floor: Floor)
+  | away(floor: Floor)                    // This floor was open to the crew, which didn't come.
+  | blocked(floor: Floor, holder: Trade)  // An earlier trade still had the crew's next floor.
+  | waiting_to_dry(floor: Floor)
+  | finished
+
+// The trade that kept this crew standing, which is none if it only waited for something to dry.
+pub fn CrewStatus.blamed(self) -> Trade? {
+  if self is :blocked(_, holder) { holder } else { none }
+}
+
+pub fn crew_status(logs: [FloorLog], trade: Trade, day: Day) -> CrewStatus {
+  claim (result is :working(_)) == (any log in logs { log.visits.has(floors.Visit { day, trade }) })
+
+  // Only a trade that's ahead of this one, and was free to work, is blamed for blocking it.
+  claim if result is :blocked(floor, holder) {
+    floor < logs.size
+      and Int(holder) < Int(trade)
+      and floors.prerequisites_met(logs[floor], holder, day)
+      and not floors.must_dry(logs[floor], day)
+  }
+
+  // A crew is only called away when it had a floor to go to.
+  claim if result is :away(floor) {
+    floor < logs.size
+      and floors.prerequisites_met(logs[floor], trade, day)
+      and not floors.must_dry(logs[floor], day)
+  }
+
+  if logs.find_where(log => log.has_visit(trade, day)) is some(floor) { return :working(floor) }
+  if not logs.any(log => log.began_before(trade, day)) { return :not_started }
+  next = logs.find_where(log => not log.finished_before(trade, day)) else return :finished
+  if logs.find_where(log => log.turn(day) == :open_to(trade)) is some(floor) { return :away(floor) }
+
+  match logs[next].turn(day) {
+    :open_to(holder) => :blocked(next, holder)
+    :drying(_) => :waiting_to_dry(next)
+    :done => panic("a floor that a trade hasn't finished can't be done")
+  }
+}

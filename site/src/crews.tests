@@ -1,0 +1,27 @@
+import ./sketches { floor_log }
+
+test "a crew behind a slow one is blocked by it, but not while the work dries" {
+  logs = [floor_log("C....WP..........."), floor_log(".C....WWWWP.......")]
+  expect crew_status(logs, :plaster, 5) == :not_started
+  expect crew_status(logs, :plaster, 6) == :working(0)
+  expect crew_status(logs, :plaster, 7) == :blocked(1, :wiring)
+  expect crew_status(logs, :plaster, 11) == :finished
+
+  wet = [floor_log("C....W"), floor_log("....C....W")]
+  expect crew_status(wet, :wiring, 6) == :waiting_to_dry(1)
+}
+
+test "the blame passes over a crew that was blocked itself" {
+  logs = [floor_log("C....WP...S"), floor_log(".C....W.......WP...S")]
+  expect crew_status(logs, :plaster, 12) == :blocked(1, :wiring)
+  expect crew_status(logs, :screed, 12) == :blocked(1, :wiring)
+  expect crew_status(logs, :wiring, 12) == :away(1)
+}
+
+test "a crew that could have gone to a higher floor is away, and not blocked" {
+  logs = [floor_log("C....WP"), floor_log(".C....W.....WP"), floor_log("..C....W......P")]
+  expect crew_status(logs, :plaster, 7) == :blocked(1, :wiring)
+  expect crew_status(logs, :plaster, 8) == :away(2)
+}
+
+expect crew_status([], :paint, 3) == :not_started

@@ -1,0 +1,53 @@
+// The status of every floor and every crew on every day. All that the page shows is read from here.
+import ./crews { CrewStatus, Floor }
+import ./floors { Day, FloorLog, Status }
+import ./trades { Trade }
+
+pub type Survey {
+  pub readonly logs: List<FloorLog>,
+  pub readonly day_count: Size,
+  pub readonly rows: List<List<Status>>,
+  pub readonly crew_rows: List<List<CrewStatus>>,
+}
+  // Each day on each floor has exactly one status, which is the one that its records give.
+  claim @rows.size == @logs.size
+  claim every floor, row in @rows {
+    row.size == @day_count and (every day, status in row { status == @logs[floor].status(day) })
+  }
+  claim @crew_rows.size == Trade.all.size
+  claim every index, row in @crew_rows {
+    row.size == @day_count
+      and (every day, status in row { status == crews.crew_status(@logs, Trade.all[index], day) })
+  }
+
+pub fn Survey.new(logs: [FloorLog], day_count: Size) -> Survey {
+  claim result.logs == logs and result.day_count == day_count
+
+  rows = logs.map(log => List.filled_by(day_count, day => log.status(day)))
+  crew_rows =
+    Trade.all.map(trade => List.filled_by(day_count, day => crews.crew_status(logs, trade, day)))
+  Survey { logs, day_count, rows, crew_rows }
+}
+
+pub fn Survey.status(self, floor: Floor, day: Day) -> Status { @rows[floor][day] }
+
+pub fn Survey.crew_status(self, trade: Trade, day: Day) -> CrewStatus {
+  @crew_rows[Int(trade)][day]
+}
+
+// An unbroken run of days on which a floor had one status.
+pub data Spell { floor: Floor, status: Status, first_day: Day, days: Size }
+
+pub fn Survey.spells(self) -> List<Spell> {
+  var spells = List<Spell>()
+  for floor, row in @rows {
+    var first_day = 0
+    for day, status in row {
+      if row.get(day + 1) == status { continue }
+      spells.push(Spell { floor, status, first_day, days: day + 1 - first_day })
+      first_day = day + 1
+    }
+  }
+
+  spells
+}
