@@ -1,0 +1,39 @@
+// What a region of the survey comes to: where its days went, and which trade set the pace.
+import ./regions { Region }
+import ./survey { Survey }
+import ./tallies { CrewTally, FloorTally }
+import ./trades { Trade }
+
+// The days that were lost on one trade's account. A slow trade has empty floors queued up ahead of
+// it, and crews standing behind it.
+pub data Holdup { trade: Trade, floor_days: Int, crew_days: Int }
+
+pub fn Holdup.days(self) -> Int { @floor_days + @crew_days }
+
+pub data Findings { floors: FloorTally, crews: List<CrewTally>, holdups: List<Holdup> }
+
+pub fn Findings.new(survey: Survey, region: Region) -> Findings {
+  require tallies.is_inside(region, survey)
+
+  crews = Trade.all.map(trade => tallies.crew_tally(survey, region, trade))
+  holdups = Trade.all.map(trade => Holdup {
+    trade,
+    floor_days: tallies.floor_days_blamed(survey, region, trade),
+    crew_days: crews.sum(crew => crew.blocked_by[Int(trade)]),
+  })
+
+  Findings { floors: tallies.floor_tally(survey, region), crews, holdups }
+}
+
+// The trades that lost the most days. There are several in a tie, and none if no day was lost.
+pub fn pace_setters(holdups: [Holdup]) -> List<Holdup> {
+  claim every holdup in result { holdups.has(holdup) }
+  claim every holdup in holdups {
+    result.has(holdup)
+      == (holdup.days() > 0 and (every other in holdups { other.days() <= holdup.days() }))
+  }
+
+  holdups.filter(
+    holdup => holdup.days() > 0 and holdups.all(other => other.days() <= holdup.days())
+  )
+}

@@ -1,0 +1,49 @@
+import ./regions { Span }
+import ./sketches { floor_log }
+
+// The electricians leave the second floor for days 7 to 11, and the plasterers are stuck behind
+// them from day 7 to day 12.
+fn sample() -> Survey {
+  Survey([floor_log("C....WP.....S"), floor_log(".C....W.....WP")], 14)
+}
+
+fn findings_for(floors: Span, days: Span) -> Findings {
+  Findings(sample(), Region { floors, days })
+}
+
+test "the whole sample is counted" {
+  found = Findings(sample(), tallies.whole(sample()))
+  expect found.floors == FloorTally { working: 8, drying: 12, unfinished: 5, ready: 2 }
+  expect pace_setters(found.holdups) == [Holdup { trade: :wiring, floor_days: 5, crew_days: 6 }]
+  expect found.holdups[3] == Holdup { trade: :screed, floor_days: 2, crew_days: 0 }
+  expect found.holdups[2] == Holdup { trade: :plaster, floor_days: 0, crew_days: 1 }
+  expect found.crews[1].away == 5 and found.crews[1].working == 3
+  expect found.crews[2].blocked_by == [0, 6, 0, 0, 0, 0]
+}
+
+test "another floor has another pace setter" {
+  found = findings_for(Span.between(0, 0), Span.of_first(14))
+  expect pace_setters(found.holdups) == [Holdup { trade: :screed, floor_days: 2, crew_days: 0 }]
+}
+
+test "both ends of a span of days are counted" {
+  found = findings_for(Span.of_first(2), Span.between(8, 7))
+  expect found.floors == FloorTally { working: 0, drying: 2, unfinished: 2, ready: 0 }
+}
+
+test "where floors only dried, nobody set the pace" {
+  found = findings_for(Span.of_first(2), Span.between(2, 4))
+  expect found.floors.empty() == 6 and found.floors.wasted() == 0
+  expect pace_setters(found.holdups).is_empty()
+}
+
+test "an empty region has nothing in it" {
+  found = findings_for(Span.of_first(0), Span.of_first(14))
+  expect found.floors.total() == 0 and found.crews.all(crew => crew.total() == 0)
+}
+
+test "trades that tie share the blame" {
+  paint = Holdup { trade: :paint, floor_days: 4, crew_days: 0 }
+  screed = Holdup { trade: :screed, floor_days: 1, crew_days: 3 }
+  expect pace_setters([screed, Holdup { ..paint, floor_days: 3 }, paint]) == [screed, paint]
+}

@@ -1,0 +1,89 @@
+// Counts the floor-days and the crew-days in a region of a survey.
+import ./crews { CrewStatus }
+import ./floors
+import ./regions { Region, Span }
+import ./survey { Survey }
+import ./trades { Trade }
+
+pub fn whole(survey: Survey) -> Region {
+  Region { floors: Span.of_first(survey.logs.size), days: Span.of_first(survey.day_count) }
+}
+
+pub fn is_inside(region: Region, survey: Survey) -> Bool {
+  region.floors.end <= survey.logs.size and region.days.end <= survey.day_count
+}
+
+// Days before a floor's concrete was begun, and after its joinery was done, are in none of these.
+pub data FloorTally { working: Int, drying: Int, unfinished: Int, ready: Int }
+
+pub fn FloorTally.wasted(self) -> Int { @unfinished + @ready }
+pub fn FloorTally.empty(self) -> Int { @drying + @wasted() }
+pub fn FloorTally.total(self) -> Int { @working + @empty() }
+
+pub fn floor_tally(survey: Survey, region: Region) -> FloorTally {
+  require is_inside(region, survey)
+
+  // No day is left out or counted twice.
+  claim result.total() == region.places().count(place => {
+    survey.logs[place.floor].status(place.day) is not (:unbuilt | :done)
+  })
+
+  // Drying never adds to the waste.
+  claim result.wasted()
+    <= region.places().count(place => { not floors.must_dry(survey.logs[place.floor], place.day) })
+
+  places = region.places()
+  FloorTally {
+    working: places.count(it => survey.status(it.floor, it.day) is :working(_)),
+    drying: places.count(it => survey.status(it.floor, it.day) is :drying(_)),
+    unfinished: places.count(it => survey.status(it.floor, it.day) is :unfinished(_)),
+    ready: places.count(it => survey.status(it.floor, it.day) is :ready(_)),
+  }
+}
+
+// The days on which floors stood empty on this trade's account.
+pub fn floor_days_blamed(survey: Survey, region: Region, trade: Trade) -> Int {
+  require is_inside(region, survey)
+  claim result == region.places()
+    .count(place => { survey.logs[place.floor].status(place.day).blamed() == trade })
+  claim result <= region.places().count(place => {
+    floors.prerequisites_met(survey.logs[place.floor], trade, place.day)
+      and not floors.must_dry(survey.logs[place.floor], place.day)
+  })
+
+  region.places().count(it => survey.status(it.floor, it.day).blamed() == trade)
+}
+
+pub data CrewTally {
+  trade: Trade,
+  working: Int,
+  waiting_to_dry: Int,
+  away: Int,
+  blocked_by: List<Int>,  // There's a count for each Trade, in order.
+}
+
+pub fn CrewTally.blocked(self) -> Int { @blocked_by.sum() }
+pub fn CrewTally.total(self) -> Int { @working + @waiting_to_dry + @away + @blocked() }
+
+// A crew's day belongs to the floor that it worked on, waited for or kept waiting.
+fn is_on_floors(status: CrewStatus, floors: Span) -> Bool {
+  match status {
+    :working(floor) | :away(floor) | :blocked(floor, _) | :waiting_to_dry(floor) =>
+      floors.has(floor)
+    :not_started | :finished => false
+  }
+}
+
+pub fn crew_tally(survey: Survey, region: Region, trade: Trade) -> CrewTally {
+  require is_inside(region, survey)
+
+  days = survey.crew_rows[Int(trade)][region.days.first..region.days.end]
+  statuses = days.filter(status => is_on_floors(status, region.floors))
+  CrewTally {
+    trade,
+    working: statuses.count(status => status is :working(_)),
+    waiting_to_dry: statuses.count(status => status is :waiting_to_dry(_)),
+    away: statuses.count(status => status is :away(_)),
+    blocked_by: Trade.all.map(holder => Int(statuses.count(status => status.blamed() == holder))),
+  }
+}
