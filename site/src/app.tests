@@ -1,5 +1,28 @@
 import test_tabs { css, open_tab }
 
-test "the page has its title" with test_tabs {
-  expect open_tab("/").texts(css("h1")) == ["Floors Waiting for Trades"]
+with test_tabs
+
+// Linden Court has no luck in it, so its figures can be worked out by hand. Each crew takes three
+// days a floor, from days 0, 7, 11, 17, 25 and 29. The plasterers are away for days 33 to 37, one
+// day into floor 8.
+test "a trade's line follows its records" {
+  tab = open_tab("/")
+  tab.click("Linden Court")
+  expect tab.attribute(css(".lines"), "viewBox") == "0 -10 65 10"
+  climb = tab.attribute(css("[data-trade=plaster] > .climb"), "d") else ""
+  expect climb.starts_with("M11,-0.00 L14,-1.00 M14,-1.00 L17,-2.00")
+  expect climb.ends_with(
+    "M32,-7.00 L33,-7.33 M38,-7.33 L40,-8.00 M40,-8.00 L43,-9.00 M43,-9.00 L46,-10.00"
+  )
+  expect tab.attribute(css("[data-trade=plaster] > .break"), "d") == "M33,-7.33 L38,-7.33"
+}
+
+test "a spell is shaded on its own floor and days" {
+  tab = open_tab("/")
+  tab.click("Linden Court")
+  plot = tab.bounding_box(css(".lines"))
+  hitch = tab.bounding_box(css(".spell[data-cause=unfinished][data-trade=plaster]"))
+  expect ((hitch.x - plot.x) / plot.width * 65.0).round() == 33.0
+  expect (hitch.width / plot.width * 65.0).round() == 5.0
+  expect ((hitch.y - plot.y) / plot.height * 10.0).round() == 2.0
 }

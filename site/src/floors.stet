@@ -29,6 +29,14 @@ pub fn Status.blamed(self) -> Trade? {
   }
 }
 
+// The trade that was at work, had left something to dry, or was being waited for.
+pub fn Status.trade(self) -> Trade? {
+  match self {
+    :working(trade) | :drying(trade) | :unfinished(trade) | :ready(trade) => trade
+    :unbuilt | :done => none
+  }
+}
+
 // The brief's rules are stated with the next three, which share nothing with the code below.
 pub spec fn is_last_visit(log: FloorLog, visit: Visit) -> Bool {
   every other in log.visits { other.trade != visit.trade or other.day <= visit.day }

@@ -1,0 +1,29 @@
+// The four ways in which a floor that's under way can spend a day, as the page names them.
+import ./floors { Status }
+import ./tallies { FloorTally }
+
+pub table Cause | label: Str            | meaning: Str {
+  working       | "Crew at work"        | "Somebody was on the floor."
+  drying        | "Drying"              | "Work had to cure or dry. This is never waste."
+  unfinished    | "Left unfinished"     | "The previous trade had begun, and not finished."
+  ready         | "Next crew elsewhere" | "The floor was ready and dry, and nobody came."
+}
+
+pub const idle = [Cause.drying, Cause.unfinished, Cause.ready]
+
+pub table cause_of(status: Status) -> Cause? {
+  :working(_)       => :working
+  :drying(_)        => :drying
+  :unfinished(_)    => :unfinished
+  :ready(_)         => :ready
+  :unbuilt or :done => none
+}
+
+pub fn Cause.days_in(self, tally: FloorTally) -> Int {
+  match self {
+    :working => tally.working
+    :drying => tally.drying
+    :unfinished => tally.unfinished
+    :ready => tally.ready
+  }
+}

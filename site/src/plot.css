@@ -1,0 +1,40 @@
+.plot {
+  grid-area: plot;
+  position: relative;
+  border-bottom: 2px solid var(--foreground);
+  background:
+    linear-gradient(to right, var(--grid) 1px, transparent 0) 0 0 / calc(100% / var(--weeks)) 100%,
+    linear-gradient(to bottom, var(--grid) 1px, transparent 0) 0 0 / 100% calc(100% / var(--floors));
+}
+
+.spell {
+  position: absolute;
+  height: calc(100% / var(--floors) - 2px);
+  background: var(--fill);
+}
+
+.spell[data-cause="working"] { background: color-mix(in srgb, var(--trade) 22%, var(--card)) }
+
+.lines { position: absolute; inset: 0; width: 100%; height: 100%; overflow: visible }
+
+.lines path {
+  fill: none;
+  stroke: var(--trade);
+  stroke-linecap: round;
+  vector-effect: non-scaling-stroke;
+}
+
+.climb { stroke-width: 3px }
+.break { stroke-width: 1.5px; stroke-dasharray: 1 4 }
+
+.line-label {
+  position: absolute;
+  bottom: 100%;
+  transform: translate(2px, 4px) rotate(-55deg);
+  transform-origin: left center;
+  color: var(--trade);
+  font-size: 0.75rem;
+  font-weight: 700;
+  line-height: 1;
+  pointer-events: none;
+}
