@@ -11,7 +11,7 @@
   --ready: light-dark(#e9a612, #d9a22b);
 }
 
-body { background: var(--paper) }
+html, body { background: var(--paper) }
 
 /* Anything that stands for a trade gets its color from here. */
 [data-trade="concrete"] { --trade: light-dark(#4f5a66, #aab4c0) }
@@ -24,6 +24,8 @@ body { background: var(--paper) }
 /* Each cause has a texture as well as a color, so that it can be told apart without the color. */
 [data-cause="working"] { --fill: light-dark(#3b3835, #d8d4ce) }
 [data-cause="ready"] { --fill: light-dark(#fad67f, #75591a) }
+
+[data-cause="blocked"] { --fill: light-dark(#8f2d1c, #f0705a) }
 
 [data-cause="drying"] {
   --fill: radial-gradient(var(--drying) 0.9px, transparent 1.3px) 0 0 / 5px 5px
@@ -45,7 +47,25 @@ main {
 }
 
 .masthead { display: flex; flex-wrap: wrap; align-items: center; justify-content: space-between; gap: 0.75rem }
-.masthead h1 { font-size: 1rem; letter-spacing: 0.08em; text-transform: uppercase }
+.masthead h1 { margin: 0; font-size: 1rem; letter-spacing: 0.08em; text-transform: uppercase }
+
+.headline { margin: 0 }
+.headline h2 { margin: 0; font-size: clamp(1.25rem, 2.3vw, 2rem); font-weight: 400; line-height: 1.25 }
+.headline p { margin: 0.15rem 0 0 }
+
+.headline mark {
+  padding: 0 0.2em;
+  border-radius: 4px;
+  background: light-dark(#fad67f, #75591a);
+  color: inherit;
+  font-weight: 700;
+}
+
+.board { display: grid; grid-template-columns: minmax(0, 1fr) 21.5rem; gap: 1rem }
+
+@media (width < 64rem) {
+  .board { grid-template-columns: minmax(0, 1fr) }
+}
 
 .panel {
   min-width: 0;
@@ -63,3 +83,21 @@ main {
   border-radius: 3px;
   background: var(--fill);
 }
+
+.panel h3 {
+  margin: 0;
+  color: var(--muted-foreground);
+  font-size: 0.72rem;
+  font-weight: 700;
+  letter-spacing: 0.07em;
+  text-transform: uppercase;
+}
+
+.trade-name { color: var(--trade); font-weight: 700 }
+
+/* A bar is made of parts, whose widths are set in the markup. */
+.bar { display: flex; height: 0.8rem }
+.bar > * { background: var(--fill) }
+
+.key { display: flex; flex-wrap: wrap; gap: 0.1rem 1rem; margin: 0; padding: 0; font-size: 0.78rem }
+.key li { display: flex; align-items: center; gap: 0.35rem; margin: 0 }

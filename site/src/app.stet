@@ -1,6 +1,8 @@
 import ./chart { Chart }
 import ./job
 import ./sites
+import ./verdict { Verdict }
+import ./words
 
 view Page() {
   <main>
@@ -8,8 +10,26 @@ view Page() {
       <h1>"Floors Waiting for Trades"</h1>
       <SitePicker/>
     </header>
-    <section class="panel" aria-label="Chart"><Chart/></section>
+    <Headline/>
+    <div class="board">
+      <section class="panel" aria-label="Chart"><Chart/></section>
+      <section class="panel" aria-label="Findings"><Verdict found={job.overall}/></section>
+    </div>
   </main>
+}
+
+view Headline() {
+  live crews = job.overall.crews
+  live busy = words.percent(@crews.sum(crew => crew.working), @crews.sum(crew => crew.total()))
+  live empty = words.percent(job.overall.floors.empty(), job.overall.floors.total())
+
+  <hgroup class="headline">
+    <h2>
+      "The crews worked " <b>{@busy}</b> " of their days. The floors stood empty for "
+      <mark>{@empty}</mark> " of theirs."
+    </h2>
+    <p>"{job.site.name} is a made-up tower of {job.floor_count} floors. {job.site.story}"</p>
+  </hgroup>
 }
 
 view SitePicker() {

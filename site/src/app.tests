@@ -26,3 +26,16 @@ test "a spell is shaded on its own floor and days" {
   expect (hitch.width / plot.width * 65.0).round() == 5.0
   expect ((hitch.y - plot.y) / plot.height * 10.0).round() == 2.0
 }
+
+// Each floor has 18 days of work and 13 of drying. Plaster starts a day after the wiring is done,
+// and the five days away leave floor 8 unfinished and add five days' wait to floors 9 and 10. The
+// screeders, painters and joiners each lose five days.
+test "the findings for a whole site are those worked out by hand" {
+  tab = open_tab("/")
+  tab.click("Linden Court")
+  expect tab.texts(css(".cause b")) == ["180", "130", "5", "20"]
+  expect tab.texts(css(".cause > small")) == ["54%", "39%", "1%", "6%"]
+  expect tab.texts(css(".waste b")) == ["25 floor-days"]
+  expect tab.texts(css(".headline h2"))
+    == ["The crews worked 90% of their days. The floors stood empty for 46% of theirs."]
+}

@@ -4,9 +4,9 @@ import ./tallies { FloorTally }
 
 pub table Cause | label: Str            | meaning: Str {
   working       | "Crew at work"        | "Somebody was on the floor."
-  drying        | "Drying"              | "Work had to cure or dry. This is never waste."
-  unfinished    | "Left unfinished"     | "The previous trade had begun, and not finished."
-  ready         | "Next crew elsewhere" | "The floor was ready and dry, and nobody came."
+  drying        | "Drying"              | "It had to dry, which is never waste."
+  unfinished    | "Left unfinished"     | "The previous trade hadn't finished."
+  ready         | "Next crew elsewhere" | "It was ready and dry, and nobody came."
 }
 
 pub const idle = [Cause.drying, Cause.unfinished, Cause.ready]

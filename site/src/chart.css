@@ -8,18 +8,7 @@
   column-gap: 0.75rem;
 }
 
-.key {
-  grid-area: key;
-  display: flex;
-  flex-wrap: wrap;
-  gap: 0 1rem;
-  margin: 0;
-  padding: 0;
-  align-self: start;
-  font-size: 0.8rem;
-}
-
-.key li { display: flex; align-items: center; gap: 0.35rem; margin: 0 }
+.key { grid-area: key; align-self: start }
 
 .week-numbers { grid-area: numbers; display: flex; color: var(--muted-foreground); font-size: 0.7rem }
 .week-numbers span { flex: 1 1 0; min-width: 0; display: flex; justify-content: center }

@@ -1,8 +1,10 @@
 // The site that's open, and the survey of its records.
 import ./calendar
+import ./findings { Findings }
 import ./plans
 import ./sites
 import ./survey { Survey }
+import ./tallies
 
 pub var site_number = 1
 
@@ -15,6 +17,7 @@ pub live week_count = calendar.weeks_to_cover(plans.duration(@logs))
 pub live day_count = @week_count * calendar.days_in_week
 pub live shown = Survey(@logs, @day_count)
 pub live spells = @shown.spells()
+pub live overall = Findings(@shown, tallies.whole(@shown))
 
 pub fn open(number: Int) { @site_number = number }
 

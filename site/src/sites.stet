@@ -12,11 +12,11 @@ const harbor_point = Site {
   story: "Every crew works at its own speed.",
   plan: Plan {
     floor_count: 16,
-    crews: [crew(0, 4), crew(10, 4), crew(20, 7), crew(50, 4), crew(70, 4), crew(90, 4)],
+    crews: [crew(0, 4), crew(10, 4), crew(20, 7), crew(60, 2), crew(72, 4), crew(90, 4)],
     setbacks: [
       :called_away(:wiring, 35, 8),
       :short_of_parts(:wiring, 11, 16),
-      :short_of_parts(:paint, 3, 14),
+      :short_of_parts(:paint, 3, 9),
     ],
     seed: 7,
   },

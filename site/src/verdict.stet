@@ -1,0 +1,75 @@
+// The panel beside the chart, which names the pace setter and the causes of the empty days.
+import ./causes { Cause }
+import ./findings { Findings, Holdup }
+import ./tallies { FloorTally }
+import ./words
+
+pub view Verdict(found: Findings) {
+  live setters = findings.pace_setters(found.holdups)
+
+  <div class="verdict">
+    <div class="finding" role="status">
+      <h2 data-trade={if @setters.size == 1 { @setters[0].trade.name }}>
+        {words.verdict(@setters)}
+      </h2>
+      for holdup in @setters key holdup.trade { <p>{words.evidence(holdup)}</p> }
+      if found.floors.total() == 0 {
+        <p>"None of these floors was under way in these weeks."</p>
+      } else if @setters.is_empty() {
+        <p>"Every day here was spent working or drying."</p>
+      }
+    </div>
+    <Holdups holdups={found.holdups}/>
+    <Causes tally={found.floors}/>
+  </div>
+}
+
+view Holdups(holdups: List<Holdup>) {
+  live longest = holdups.map(holdup => holdup.days()).max() else 0
+
+  <div class="holdups">
+    <h3>"Days lost waiting for each trade"</h3>
+    for holdup in holdups key holdup.trade {
+      <div class="holdup" data-trade={holdup.trade.name}>
+        <span class="trade-name">{holdup.trade.label}</span>
+        <span class="bar">
+          <span class="floor-days" style.width="{words.share(holdup.floor_days, @longest)}%"></span>
+          <span
+            data-cause="blocked"
+            style.width="{words.share(holdup.crew_days, @longest)}%"
+          ></span>
+        </span>
+        <span class="number">" {holdup.floor_days}" <small>" + {holdup.crew_days}"</small></span>
+      </div>
+    }
+    <ul class="key">
+      <li><span class="swatch floor-days"></span>"Empty floors"</li>
+      <li><span class="swatch" data-cause="blocked"></span>"Crews blocked behind it"</li>
+    </ul>
+  </div>
+}
+
+view Causes(tally: FloorTally) {
+  <div class="causes">
+    <h3>"Where {words.floor_days(tally.total())} went"</h3>
+    <div class="bar">
+      for cause in Cause.all {
+        <span
+          data-cause={cause.name}
+          style.width="{words.share(cause.days_in(tally), tally.total())}%"
+        ></span>
+      }
+    </div>
+    for cause in Cause.all {
+      <div class="cause">
+        <span class="swatch" data-cause={cause.name}></span>
+        <span>{cause.label} <small>" {cause.meaning}"</small></span>
+        <b class="number">" {cause.days_in(tally)}"</b>
+        <small class="number">" {words.percent(cause.days_in(tally), tally.total())}"</small>
+      </div>
+    }
+    <p class="waste">
+      "Wasted, leaving out drying: " <b>{words.floor_days(tally.wasted())}</b>
+    </p>
+  </div>
+}

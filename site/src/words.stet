@@ -1,0 +1,39 @@
+// The page's sentences and figures.
+import ./findings { Holdup }
+
+// It's rounded to the nearest whole percent, and nothing out of nothing is 0%.
+pub fn percent(part: Int, whole: Int) -> Text {
+  if whole == 0 { "0%" } else { "{(200 * part + whole) / (2 * whole)}%" }
+}
+
+// The width of a bar, as a percentage of the longest that it could be.
+pub fn share(part: Int, whole: Int) -> F64 {
+  if whole == 0 { 0.0 } else { 100.0 * F64(part) / F64(whole) }
+}
+
+pub fn listed(items: [Text]) -> Text {
+  last = items.last() else return ""
+  if items.size == 1 { last } else { "{items[..items.size - 1].join(", ")} and {last}" }
+}
+
+pub fn floor_days(count: Int) -> Text { count.with_noun("floor-day", "floor-days") }
+pub fn crew_days(count: Int) -> Text { count.with_noun("crew-day", "crew-days") }
+
+pub fn verdict(setters: [Holdup]) -> Text {
+  names = listed(setters.map(holdup => "{holdup.trade.label}"))
+  match setters.size {
+    0 => "Nobody held anyone up"
+    1 => "{names} set the pace"
+    else => "{names} tied for setting the pace"
+  }
+}
+
+pub fn evidence(holdup: Holdup) -> Text {
+  crew = holdup.trade.crew
+  waited = "Floors stood empty for {floor_days(holdup.floor_days)} waiting for the {crew}"
+  lost = crew_days(holdup.crew_days)
+  if holdup.days() == 0 { return "No day was lost waiting for the {crew}." }
+  if holdup.crew_days == 0 { return "{waited}." }
+  if holdup.floor_days == 0 { return "The trades behind the {crew} lost {lost}." }
+  "{waited}, and the trades behind them lost {lost}."
+}
