@@ -29,12 +29,18 @@ test "a spell is shaded on its own floor and days" {
 
 // Each floor has 18 days of work and 13 of drying. Plaster starts a day after the wiring is done,
 // and the five days away leave floor 8 unfinished and add five days' wait to floors 9 and 10. The
-// screeders, painters and joiners each lose five days.
+// screeders, painters and joiners each lose five days. Two of the screeders' and three of the
+// joiners' are the plasterers' doing, and in the other ten the floor was drying.
 test "the findings for a whole site are those worked out by hand" {
   tab = open_tab("/")
   tab.click("Linden Court")
   expect tab.texts(css(".cause b")) == ["180", "130", "5", "20"]
   expect tab.texts(css(".cause > small")) == ["54%", "39%", "1%", "6%"]
+  expect tab.texts(css(".finding h2")) == ["Plaster set the pace"]
+  expect tab.texts(css(".holdup")) == [
+    "Concrete 0 + 0", "Wiring 0 + 0", "Plaster 25 + 5", "Screed 0 + 0", "Paint 0 + 0",
+    "Joinery 0 + 0",
+  ]
   expect tab.texts(css(".waste b")) == ["25 floor-days"]
   expect tab.texts(css(".headline h2"))
     == ["The crews worked 90% of their days. The floors stood empty for 46% of theirs."]

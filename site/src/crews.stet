@@ -9,7 +9,7 @@ pub type CrewStatus =
   | not_started
   | working(floor: Floor)
   | away(floor: Floor)                    // This floor was open to the crew, which didn't come.
-  | blocked(floor: Floor, holder: Trade)  // An earlier trade still had the crew's next floor.
+  | blocked(floor: Floor, holder: Trade)  // An earlier trade kept it off its next floor.
   | waiting_to_dry(floor: Floor)
   | finished
 
@@ -42,8 +42,32 @@ pub fn crew_status(logs: [FloorLog], trade: Trade, day: Day) -> CrewStatus {
   if logs.find_where(log => log.turn(day) == :open_to(trade)) is some(floor) { return :away(floor) }
 
   match logs[next].turn(day) {
-    :open_to(holder) => :blocked(next, holder)
+    :open_to(holder) => :blocked(next, source_of_delay(logs, next, holder, day))
     :drying(_) => :waiting_to_dry(next)
     :done => panic("a floor that a trade hasn't finished can't be done")
   }
+}
+
+// A crew that's at work on a floor may only be there so late because it had to wait for it. If it
+// would have been done by now but for that wait, the blame goes up the line to where the delay
+// began.
+fn source_of_delay(logs: [FloorLog], floor: Floor, holder: Trade, day: Day) -> Trade {
+  claim Int(result) <= Int(holder)
+
+  if not logs[floor].has_visit(holder, day) { return holder }
+  days_left = logs[floor].days_worked(holder).count(worked => worked >= day)
+  source = Trade.all.last_where(trade => {
+    not holder.comes_before(trade) and days_kept_waiting(logs, floor, trade) < days_left
+  })
+
+  source else holder
+}
+
+// How long a crew stood between its previous work and the day that this floor opened to it. That's
+// 0 if the floor was ready first.
+fn days_kept_waiting(logs: [FloorLog], floor: Floor, trade: Trade) -> Int {
+  arrival = logs[floor].days_worked(trade).min() else return 0
+  earlier_days = logs.flat_map(log => log.days_worked(trade)).filter(day => day < arrival)
+  previous = earlier_days.max() else return 0
+  if logs[floor].turn(arrival - 1) == :open_to(trade) { 0 } else { arrival - previous - 1 }
 }

@@ -18,6 +18,24 @@ test "the blame passes over a crew that was blocked itself" {
   expect crew_status(logs, :wiring, 12) == :away(1)
 }
 
+test "a crew that got a floor late isn't blamed for passing the delay on" {
+  // The plasterers wait two days for the second floor, and then take four over it.
+  logs = [floor_log("C....WP...S"), floor_log(".C....WWWPPPP...S")]
+  expect crew_status(logs, :screed, 11) == :blocked(1, :wiring)
+  expect crew_status(logs, :screed, 12) == :blocked(1, :wiring)
+}
+
+test "it's still blamed for the days that it would have needed anyway" {
+  logs = [floor_log("C....WP...S"), floor_log(".C....WWWPPPPP...S")]
+  expect crew_status(logs, :screed, 11) == :blocked(1, :plaster)
+  expect crew_status(logs, :screed, 12) == :blocked(1, :wiring)
+}
+
+test "a crew that came late to a ready floor has no excuse" {
+  logs = [floor_log("C....WP...S"), floor_log(".C....W....PP...S")]
+  expect crew_status(logs, :screed, 12) == :blocked(1, :plaster)
+}
+
 test "a crew that could have gone to a higher floor is away, and not blocked" {
   logs = [floor_log("C....WP"), floor_log(".C....W.....WP"), floor_log("..C....W......P")]
   expect crew_status(logs, :plaster, 7) == :blocked(1, :wiring)

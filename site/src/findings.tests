@@ -2,7 +2,7 @@ import ./regions { Span }
 import ./sketches { floor_log }
 
 // The electricians leave the second floor for days 7 to 11, and the plasterers are stuck behind
-// them from day 7 to day 12.
+// them from day 7 to day 12. That keeps the screeders off it on day 13.
 fn sample() -> Survey {
   Survey([floor_log("C....WP.....S"), floor_log(".C....W.....WP")], 14)
 }
@@ -14,9 +14,9 @@ fn findings_for(floors: Span, days: Span) -> Findings {
 test "the whole sample is counted" {
   found = Findings(sample(), tallies.whole(sample()))
   expect found.floors == FloorTally { working: 8, drying: 12, unfinished: 5, ready: 2 }
-  expect pace_setters(found.holdups) == [Holdup { trade: :wiring, floor_days: 5, crew_days: 6 }]
+  expect pace_setters(found.holdups) == [Holdup { trade: :wiring, floor_days: 5, crew_days: 7 }]
   expect found.holdups[3] == Holdup { trade: :screed, floor_days: 2, crew_days: 0 }
-  expect found.holdups[2] == Holdup { trade: :plaster, floor_days: 0, crew_days: 1 }
+  expect found.holdups[2] == Holdup { trade: :plaster, floor_days: 0, crew_days: 0 }
   expect found.crews[1].away == 5 and found.crews[1].working == 3
   expect found.crews[2].blocked_by == [0, 6, 0, 0, 0, 0]
 }

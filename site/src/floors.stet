@@ -60,6 +60,10 @@ pub spec fn prerequisites_met(log: FloorLog, trade: Trade, day: Day) -> Bool {
   }
 }
 
+pub fn FloorLog.days_worked(self, trade: Trade) -> List<Day> {
+  @visits.filter(visit => visit.trade == trade).map(visit => visit.day)
+}
+
 pub fn FloorLog.has_visit(self, trade: Trade, day: Day) -> Bool {
   @visits.any(visit => visit.trade == trade and visit.day == day)
 }
