@@ -1,11 +1,18 @@
+import ./brush
 import ./chart { Chart }
 import ./job
 import ./sites
 import ./verdict { Verdict }
 import ./words
 
+fn open_site(number: Int) {
+  if number == job.site_number { return }
+  job.open(number)
+  brush.clear()
+}
+
 view Page() {
-  <main>
+  <main on.keydown.escape={if brush.is_dragging { brush.cancel_drag() } else { brush.clear() }}>
     <header class="masthead">
       <h1>"Floors Waiting for Trades"</h1>
       <SitePicker/>
@@ -13,7 +20,7 @@ view Page() {
     <Headline/>
     <div class="board">
       <section class="panel" aria-label="Chart"><Chart/></section>
-      <section class="panel" aria-label="Findings"><Verdict found={job.overall}/></section>
+      <section class="panel" aria-label="Findings"><Verdict/></section>
     </div>
   </main>
 }
@@ -35,7 +42,7 @@ view Headline() {
 view SitePicker() {
   <div class="segmented" role="group" aria-label="Site">
     for index, site in sites.samples key index {
-      <button aria-pressed={job.site_number == index + 1} on.click={job.open(index + 1)}>
+      <button aria-pressed={job.site_number == index + 1} on.click={open_site(index + 1)}>
         {site.name}
       </button>
     }

@@ -1,13 +1,10 @@
-import test_tabs { css, open_tab }
+import test_tabs { css }
+import ./steps { open_linden_court }
 
 with test_tabs
 
-// Linden Court has no luck in it, so its figures can be worked out by hand. Each crew takes three
-// days a floor, from days 0, 7, 11, 17, 25 and 29. The plasterers are away for days 33 to 37, one
-// day into floor 8.
 test "a trade's line follows its records" {
-  tab = open_tab("/")
-  tab.click("Linden Court")
+  tab = open_linden_court()
   expect tab.attribute(css(".lines"), "viewBox") == "0 -10 65 10"
   climb = tab.attribute(css("[data-trade=plaster] > .climb"), "d") else ""
   expect climb.starts_with("M11,-0.00 L14,-1.00 M14,-1.00 L17,-2.00")
@@ -18,8 +15,7 @@ test "a trade's line follows its records" {
 }
 
 test "a spell is shaded on its own floor and days" {
-  tab = open_tab("/")
-  tab.click("Linden Court")
+  tab = open_linden_court()
   plot = tab.bounding_box(css(".lines"))
   hitch = tab.bounding_box(css(".spell[data-cause=unfinished][data-trade=plaster]"))
   expect ((hitch.x - plot.x) / plot.width * 65.0).round() == 33.0
@@ -32,8 +28,7 @@ test "a spell is shaded on its own floor and days" {
 // screeders, painters and joiners each lose five days. Two of the screeders' and three of the
 // joiners' are the plasterers' doing, and in the other ten the floor was drying.
 test "the findings for a whole site are those worked out by hand" {
-  tab = open_tab("/")
-  tab.click("Linden Court")
+  tab = open_linden_court()
   expect tab.texts(css(".cause b")) == ["180", "130", "5", "20"]
   expect tab.texts(css(".cause > small")) == ["54%", "39%", "1%", "6%"]
   expect tab.texts(css(".finding h2")) == ["Plaster set the pace"]

@@ -1,18 +1,23 @@
 // Lays out the plot with its axes and its key.
-import ./causes { Cause }
+import ./causes
 import ./job
 import ./plot { Plot }
+import ./scope { Scope }
 
 pub view Chart() {
-  <div class="chart">
+  <div class="chart-heading">
     <ul class="key" aria-label="Shading">
       for cause in causes.idle {
         <li><span class="swatch" data-cause={cause.name}></span>{cause.label}</li>
       }
     </ul>
+    <small>"Drag across the chart to brush floors and weeks."</small>
+  </div>
+  <div class="chart">
     <Plot/>
     <WeekNumbers/>
   </div>
+  <Scope/>
 }
 
 view WeekNumbers() {

@@ -38,3 +38,13 @@
   line-height: 1;
   pointer-events: none;
 }
+
+/* The brush's huge shadow fades all that's outside it, and the veil crops the shadow. */
+.veil { position: absolute; inset: 0; overflow: hidden }
+
+.brush {
+  position: absolute;
+  border: 1.5px solid var(--foreground);
+  border-radius: 2px;
+  box-shadow: 0 0 0 200vmax color-mix(in srgb, var(--card) 68%, transparent);
+}

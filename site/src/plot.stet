@@ -1,7 +1,9 @@
 // The middle of the chart, where each trade's line climbs over the shaded days of the floors.
+import ./brush
 import ./causes
 import ./job
 import ./lines
+import ./surface { Surface }
 import ./survey { Spell }
 import ./trades { Trade }
 
@@ -18,6 +20,20 @@ pub view Plot() {
       for trade in Trade.all { <Line spells={job.spells} trade={trade}/> }
     </svg>
     for trade in Trade.all { <LineLabel trade={trade}/> }
+    if not brush.is_whole { <BrushFrame/> }
+    <Surface axes={:both}/>
+  </div>
+}
+
+view BrushFrame() {
+  <div class="veil">
+    <div
+      class="brush"
+      style.left="{job.across(brush.region.days.first)}%"
+      style.width="{job.across(brush.region.days.size())}%"
+      style.bottom="{job.up(brush.floors.first)}%"
+      style.height="{job.up(brush.floors.size())}%"
+    ></div>
   </div>
 }
 

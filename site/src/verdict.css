@@ -1,7 +1,7 @@
 .verdict { display: grid; gap: 0.9rem; font-size: 0.85rem }
 
 /* It keeps its height, so that the bars below don't jump about during a drag. */
-.finding { min-height: 5.6rem }
+.finding { min-height: 6.7rem }
 .finding h2 { margin: 0 0 0.2rem; color: var(--trade, inherit); font-size: 1.45rem; line-height: 1.2 }
 .finding p { margin: 0; line-height: 1.4 }
 

@@ -1,26 +1,28 @@
 // The panel beside the chart, which names the pace setter and the causes of the empty days.
+import ./brush
 import ./causes { Cause }
-import ./findings { Findings, Holdup }
+import ./findings { Holdup }
 import ./tallies { FloorTally }
 import ./words
 
-pub view Verdict(found: Findings) {
-  live setters = findings.pace_setters(found.holdups)
+pub view Verdict() {
+  live setters = findings.pace_setters(brush.found.holdups)
 
   <div class="verdict">
     <div class="finding" role="status">
+      <h3>"{words.span_name("floor", brush.floors)} · {words.span_name("week", brush.weeks)}"</h3>
       <h2 data-trade={if @setters.size == 1 { @setters[0].trade.name }}>
         {words.verdict(@setters)}
       </h2>
       for holdup in @setters key holdup.trade { <p>{words.evidence(holdup)}</p> }
-      if found.floors.total() == 0 {
+      if brush.found.floors.total() == 0 {
         <p>"None of these floors was under way in these weeks."</p>
       } else if @setters.is_empty() {
         <p>"Every day here was spent working or drying."</p>
       }
     </div>
-    <Holdups holdups={found.holdups}/>
-    <Causes tally={found.floors}/>
+    <Holdups holdups={brush.found.holdups}/>
+    <Causes tally={brush.found.floors}/>
   </div>
 }
 

@@ -1,5 +1,6 @@
 // The page's sentences and figures.
 import ./findings { Holdup }
+import ./regions { Span }
 
 // It's rounded to the nearest whole percent, and nothing out of nothing is 0%.
 pub fn percent(part: Int, whole: Int) -> Text {
@@ -18,6 +19,11 @@ pub fn listed(items: [Text]) -> Text {
 
 pub fn floor_days(count: Int) -> Text { count.with_noun("floor-day", "floor-days") }
 pub fn crew_days(count: Int) -> Text { count.with_noun("crew-day", "crew-days") }
+
+// As in "floor 3" or "weeks 2–5", counting from 1.
+pub fn span_name(noun: Str, span: Span) -> Text {
+  if span.size() == 1 { "{noun} {span.end}" } else { "{noun}s {span.first + 1}–{span.end}" }
+}
 
 pub fn verdict(setters: [Holdup]) -> Text {
   names = listed(setters.map(holdup => "{holdup.trade.label}"))

@@ -1,0 +1,40 @@
+// The brushed floors and weeks, and the findings for them.
+import ./calendar
+import ./choices { Axes, Choice, Drag }
+import ./findings { Findings }
+import ./job
+import ./regions { Place, Region }
+
+var settled = Choice {}
+
+// A drag is shown as it goes, and only replaces the settled choice when it's let go.
+var drag: Drag? = none
+
+live choice = if @drag is some(drag) { @settled.after(drag) } else { @settled }
+
+pub live floors = choices.fitted(@choice.floors, job.floor_count)
+pub live weeks = choices.fitted(@choice.weeks, job.week_count)
+pub live is_whole = @floors.size() == job.floor_count and @weeks.size() == job.week_count
+pub live is_dragging = @drag is not none
+pub live region = Region { floors: @floors, days: calendar.days_of(@weeks) }
+pub live found = Findings(job.shown, @region)
+
+pub fn choose(choice: Choice) { (@settled, @drag) = (choice, none) }
+
+pub fn clear() { choose(Choice {}) }
+
+pub fn choose_floors(span: regions.Span) {
+  choose(Choice { ..@settled, floors: if span.size() < job.floor_count { span } else { none } })
+}
+
+pub fn choose_weeks(span: regions.Span) {
+  choose(Choice { ..@settled, weeks: if span.size() < job.week_count { span } else { none } })
+}
+
+pub fn click(axes: Axes, place: Place) { choose(@settled.after_click(axes, place)) }
+
+pub fn move_drag(moved: Drag) { @drag = moved }
+
+pub fn finish_drag() { choose(@choice) }
+
+pub fn cancel_drag() { @drag = none }

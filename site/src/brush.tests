@@ -1,0 +1,88 @@
+import test_tabs { css }
+import ./steps { brushed, cause_counts, drag, open_linden_court, point }
+
+with test_tabs
+
+const plot = ".plot .surface"
+
+// In days 30 to 39, floor 8 has 1 + 3 days of work, 5 left unfinished and 1 ready. Floor 9 has 1 of
+// drying, 3 of wiring and 6 ready. The screeders are blocked on days 38 and 39.
+test "a drag in either direction redraws the causes for its floors and weeks" {
+  for (from, to) in [((8, 31), (9, 38)), ((9, 38), (8, 31))] {
+    tab = open_linden_court()
+    drag(tab, plot, from, to)
+    expect brushed(tab) == "floors 8–9, weeks 7–8"
+    expect cause_counts(tab) == ["7", "1", "5", "7"]
+    expect tab.texts(css(".holdup[data-trade=plaster]")) == ["Plaster 12 + 2"]
+    expect tab.value("First floor") == "8" and tab.value("Last week") == "8"
+
+    (area, frame) = (tab.bounding_box(css(plot)), tab.bounding_box(css(".brush")))
+    expect ((frame.x - area.x) / area.width * 65.0).round() == 30.0
+    expect ((frame.y - area.y) / area.height * 10.0).round() == 1.0
+    expect (frame.width / area.width * 65.0).round() == 10.0
+    expect (frame.height / area.height * 10.0).round() == 2.0
+  }
+}
+
+test "a drag that leaves the chart stops at its edge" {
+  tab = open_linden_court()
+  drag(tab, plot, (8, 31), (12, 70))
+  expect brushed(tab) == "floors 8–10, weeks 7–13"
+}
+
+test "Escape gives up a drag for good, and then clears the brush" {
+  tab = open_linden_court()
+  drag(tab, plot, (1, 0), (2, 9))
+  point(tab, plot, 5, 20)
+  tab.pointer_down()
+  point(tab, plot, 6, 30)
+  expect brushed(tab) == "floors 5–6, weeks 5–7"
+  tab.press("escape")
+  point(tab, plot, 7, 40)
+  tab.pointer_up()
+  expect brushed(tab) == "floors 1–2, weeks 1–2"
+  tab.press("escape")
+  expect brushed(tab) == "floors 1–10, weeks 1–13" and tab.is_disabled("Clear brush")
+}
+
+test "a second finger is ignored, and an interrupted touch changes nothing" {
+  tab = open_linden_court()
+  tab.finger_down(css(plot), 10.0, 10.0)
+  tab.finger_move(css(plot), 110.0, 10.0)
+  during = brushed(tab)
+  expect during.starts_with("floor 10, weeks 1–")
+  tab.finger_down(css(plot), 300.0, 200.0, finger: 2)
+  tab.finger_up(finger: 2)
+  expect brushed(tab) == during
+  tab.cancel_touch()
+  expect brushed(tab) == "floors 1–10, weeks 1–13"
+}
+
+test "the sliders brush too, and nobody is blamed where floors only dried" {
+  tab = open_linden_court()
+  tab.type("Last floor", "1")
+  tab.type("Last week", "2")
+  expect cause_counts(tab) == ["6", "4", "0", "0"]
+  expect tab.texts(css(".finding h2")) == ["Nobody held anyone up"]
+  expect tab.is_visible("Every day here was spent working or drying.")
+  tab.click("Clear brush")
+  expect cause_counts(tab) == ["180", "130", "5", "20"] and tab.value("Last floor") == "10"
+}
+
+test "a brush over nothing says so" {
+  tab = open_linden_court()
+  tab.type("First floor", "9")
+  tab.type("Last week", "2")
+  expect tab.is_visible("None of these floors was under way in these weeks.")
+  expect tab.texts(css(".cause > small")) == ["0%", "0%", "0%", "0%"]
+}
+
+test "another site starts with no brush" {
+  tab = open_linden_court()
+  tab.type("First floor", "9")
+  tab.click("Linden Court")
+  expect brushed(tab) == "floors 9–10, weeks 1–13"
+  tab.click("Mill Yard")
+  expect brushed(tab) == "floors 1–20, weeks 1–30"
+  expect tab.value("Last floor") == "20" and tab.value("Last week") == "30"
+}

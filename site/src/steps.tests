@@ -1,0 +1,33 @@
+// Steps that the page tests share.
+import test_tabs { BrowserTab, css, open_tab }
+
+// Linden Court has no luck in it, so its figures can be worked out by hand. It has 10 floors and 13
+// weeks. Each crew takes three days a floor, from days 0, 7, 11, 17, 25 and 29. The plasterers are
+// away for days 33 to 37, one day into floor 8.
+pub fn open_linden_court() -> BrowserTab {
+  tab = open_tab("/")
+  tab.click("Linden Court")
+  tab
+}
+
+// Points at the middle of one of Linden Court's days, on a floor that's counted from 1.
+pub fn point(tab: BrowserTab, surface: Str, floor: Int, day: Int) {
+  box = tab.bounding_box(css(surface))
+  x = (F64(day) + 0.5) / 65.0 * box.width
+  tab.point_at(css(surface), x, (10.5 - F64(floor)) / 10.0 * box.height)
+}
+
+pub fn drag(tab: BrowserTab, surface: Str, from: (Int, Int), to: (Int, Int)) {
+  point(tab, surface, from.0, from.1)
+  tab.pointer_down()
+  point(tab, surface, to.0, to.1)
+  tab.pointer_up()
+}
+
+// The brushed floors and weeks, as the sliders name them.
+pub fn brushed(tab: BrowserTab) -> Text {
+  tab.texts(css(".span-slider b")).join(", ").lower_ascii()
+}
+
+// The days of work, of drying, left unfinished, and with the next crew elsewhere.
+pub fn cause_counts(tab: BrowserTab) -> List<Text> { tab.texts(css(".cause b")) }
