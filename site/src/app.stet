@@ -1,5 +1,6 @@
 import ./brush
 import ./chart { Chart }
+import ./cursor
 import ./job
 import ./sites
 import ./verdict { Verdict }
@@ -9,6 +10,7 @@ fn open_site(number: Int) {
   if number == job.site_number { return }
   job.open(number)
   brush.clear()
+  cursor.reset()
 }
 
 view Page() {

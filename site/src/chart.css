@@ -3,6 +3,7 @@
   grid-template:
     "tower  plot    floors" clamp(19rem, 100vh - 27rem, 36rem)
     "label  numbers ." auto
+    "play   days    date" auto
     / 7.5rem minmax(0, 1fr) 5.5rem;
   column-gap: 0.75rem;
   margin: 3.1rem 0 0.5rem;

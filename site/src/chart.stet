@@ -1,8 +1,10 @@
 // Lays out the plot with its axes and its key.
 import ./causes
 import ./job
+import ./player { Player }
 import ./plot { Plot }
 import ./scope { Scope }
+import ./tower { Tower }
 
 pub view Chart() {
   <div class="chart-heading">
@@ -14,8 +16,10 @@ pub view Chart() {
     <small>"Drag across the chart to brush floors and weeks."</small>
   </div>
   <div class="chart">
+    <Tower/>
     <Plot/>
     <WeekNumbers/>
+    <Player/>
   </div>
   <Scope/>
 }

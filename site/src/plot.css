@@ -48,3 +48,37 @@
   border-radius: 2px;
   box-shadow: 0 0 0 200vmax color-mix(in srgb, var(--card) 68%, transparent);
 }
+
+.future { position: absolute; inset: -2px -2px 0; background: var(--card); opacity: 0.88 }
+
+.day-cursor {
+  position: absolute;
+  inset-block: 0;
+  background: linear-gradient(var(--foreground) 0 0) center / 1.5px 100% no-repeat;
+  opacity: 0.7;
+}
+
+.pointed {
+  position: absolute;
+  z-index: 1;
+  height: calc(100% / var(--floors));
+  outline: 2px solid var(--foreground);
+  pointer-events: none;
+}
+
+.readout {
+  position: absolute;
+  bottom: calc(100% + 6px);
+  left: calc(100% + 6px);
+  width: min(13rem, 36vw);
+  margin: 0;
+  padding: 0.45rem 0.6rem;
+  border-radius: 6px;
+  background: var(--foreground);
+  color: var(--card);
+  font-size: 0.78rem;
+  line-height: 1.35;
+}
+
+.readout.leftward { right: calc(100% + 6px); left: auto }
+.readout b { display: block }

@@ -1,11 +1,15 @@
 // The middle of the chart, where each trade's line climbs over the shaded days of the floors.
 import ./brush
+import ./calendar
 import ./causes
+import ./cursor
 import ./job
 import ./lines
+import ./regions { Place }
 import ./surface { Surface }
 import ./survey { Spell }
 import ./trades { Trade }
+import ./words
 
 pub view Plot() {
   <div class="plot" style.--floors={job.floor_count} style.--weeks={job.week_count}>
@@ -21,7 +25,35 @@ pub view Plot() {
     </svg>
     for trade in Trade.all { <LineLabel trade={trade}/> }
     if not brush.is_whole { <BrushFrame/> }
+    <DayCursor/>
+    if cursor.pointed is some(place) and not brush.is_dragging { <Readout place={place}/> }
     <Surface axes={:both}/>
+  </div>
+}
+
+view DayCursor() {
+  if cursor.is_playing {
+    <div class="future" style.left="{job.across(cursor.day + 1)}%"></div>
+  }
+  <div
+    class="day-cursor"
+    style.left="{job.across(cursor.day)}%"
+    style.width="{job.across(1)}%"
+  ></div>
+}
+
+// It opens toward the middle of the plot, where there's room for it.
+view Readout(place: Place) {
+  <div
+    class="pointed"
+    style.left="{job.across(place.day)}%"
+    style.width="{job.across(1)}%"
+    style.bottom="{job.up(place.floor)}%"
+  >
+    <p class="readout" class.leftward={place.day > job.day_count / 2}>
+      <b>"Floor {place.floor + 1} · {calendar.day_name(place.day)} "</b>
+      {words.floor_story(job.shown, place)}
+    </p>
   </div>
 }
 

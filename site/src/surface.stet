@@ -1,6 +1,7 @@
 // A clear sheet over a part of the chart, which turns presses and drags into brushing.
 import ./brush
 import ./choices { Axes, Drag }
+import ./cursor
 import ./job
 import ./regions { Place }
 
@@ -18,6 +19,7 @@ pub view Surface(axes: Axes) {
   }
 
   fn follow(pointer: PointerEvent) {
+    if axes == :both and not pointer.touch { cursor.point_at(place_under(pointer)) }
     held = @press else return
     if held.pointer != pointer.id { return }
 
@@ -33,7 +35,17 @@ pub view Surface(axes: Axes) {
     held = @press else return
     if held.pointer != pointer.id { return }
     @press = none
-    if held.has_moved { brush.finish_drag() } else { brush.click(axes, held.place) }
+    if held.has_moved { brush.finish_drag() } else { click(held.place) }
+  }
+
+  fn click(place: Place) {
+    brush.click(axes, place)
+    if axes == :both {
+      cursor.choose(place.day)
+
+      // A finger can't hover, so a tap is how it asks about a day.
+      cursor.point_at(place)
+    }
   }
 
   fn abandon() {
@@ -46,6 +58,7 @@ pub view Surface(axes: Axes) {
     on.pointerdown={begin(event)}
     on.pointermove={follow(event)}
     on.pointerup={release(event)}
+    on.pointerleave={if not event.touch { cursor.point_at(none) }}
     on.pointercancel={abandon()}
   ></div>
 }

@@ -1,6 +1,8 @@
 // The page's sentences and figures.
 import ./findings { Holdup }
-import ./regions { Span }
+import ./regions { Place, Span }
+import ./survey { Survey }
+import ./trades { Trade }
 
 // It's rounded to the nearest whole percent, and nothing out of nothing is 0%.
 pub fn percent(part: Int, whole: Int) -> Text {
@@ -42,4 +44,24 @@ pub fn evidence(holdup: Holdup) -> Text {
   if holdup.crew_days == 0 { return "{waited}." }
   if holdup.floor_days == 0 { return "The trades behind the {crew} lost {lost}." }
   "{waited}, and the trades behind them lost {lost}."
+}
+
+pub fn floor_story(survey: Survey, place: Place) -> Text {
+  match survey.status(place.floor, place.day) {
+    :unbuilt => "It wasn't built yet."
+    :working(trade) => "The {trade.crew} were at work."
+    :drying(trade) => "The {trade.name} was drying, which isn't waste."
+    :unfinished(trade) =>
+      "The {trade.crew} had left it unfinished, and {whereabouts(survey, trade, place)}."
+    :ready(trade) => "It was ready for the {trade.crew}, who {whereabouts(survey, trade, place)}."
+    :done => "It was finished."
+  }
+}
+
+fn whereabouts(survey: Survey, trade: Trade, place: Place) -> Text {
+  match survey.crew_status(trade, place.day) {
+    :working(floor) => "were on floor {floor + 1}"
+    :not_started => "hadn't started on site"
+    else => "were off site"
+  }
 }

@@ -1,0 +1,46 @@
+// The day that the tower shows, which can be pointed at, set with a slider or played through.
+import ./floors { Day }
+import ./job
+import ./regions { Place }
+
+const time_per_day = 120ms
+
+var chosen_day: Day? = none
+var pointer: Place? = none
+pub var is_playing = false
+
+live last_day = job.day_count - 1
+
+// Until a day is chosen, it's the middle of the job, when there's the most to see.
+pub live resting_day: Day = min(@chosen_day else job.day_count / 2, @last_day)
+
+// A replay can shrink the chart from under a pointer that hasn't moved.
+pub live pointed = if @pointer is some(place) and place.day <= @last_day and not @is_playing {
+  @pointer
+} else {
+  none
+}
+
+pub live day: Day = @pointed?.day else @resting_day
+
+pub fn point_at(place: Place?) { @pointer = place }
+
+pub fn choose(day: Day) { (@chosen_day, @pointer, @is_playing) = (day, none, false) }
+
+pub fn reset() { (@chosen_day, @pointer, @is_playing) = (none, none, false) }
+
+pub fn play_or_pause() {
+  if not @is_playing and (@chosen_day is none or @resting_day == @last_day) { @chosen_day = 0 }
+  (@pointer, @is_playing) = (none, not @is_playing)
+}
+
+task play {
+  run while @is_playing
+
+  while @resting_day < @last_day {
+    await sleep(time_per_day)
+    @chosen_day = @resting_day + 1
+  }
+
+  @is_playing = false
+}
