@@ -1,8 +1,10 @@
+import widgets/tooltips
 import ./brush
 import ./chart { Chart }
 import ./cursor
 import ./job
 import ./sites
+import ./spotlight
 import ./verdict { Verdict }
 import ./words
 
@@ -11,10 +13,17 @@ fn open_site(number: Int) {
   job.open(number)
   brush.clear()
   cursor.reset()
+  spotlight.clear()
+}
+
+fn escape() {
+  if brush.is_dragging { return brush.cancel_drag() }
+  brush.clear()
+  spotlight.clear()
 }
 
 view Page() {
-  <main on.keydown.escape={if brush.is_dragging { brush.cancel_drag() } else { brush.clear() }}>
+  <main on.keydown.escape={escape()}>
     <header class="masthead">
       <h1>"Floors Waiting for Trades"</h1>
       <SitePicker/>
@@ -24,6 +33,7 @@ view Page() {
       <section class="panel" aria-label="Chart"><Chart/></section>
       <section class="panel" aria-label="Findings"><Verdict/></section>
     </div>
+    <tooltips.Tooltips/>
   </main>
 }
 

@@ -40,3 +40,14 @@ test "the findings for a whole site are those worked out by hand" {
   expect tab.texts(css(".headline h2"))
     == ["The crews worked 90% of their days. The floors stood empty for 46% of theirs."]
 }
+
+test "picking out a trade lights its work and the days it answers for, but not its drying" {
+  tab = open_linden_court()
+  tab.click(css(".holdup[data-trade=plaster]"))
+  expect tab.count(css(".spell:not(.dim)[data-cause=working][data-trade=plaster]")) == 11
+  expect tab.count(css(".spell:not(.dim)[data-cause=ready]")) == 10
+  expect tab.count(css(".spell:not(.dim)[data-cause=unfinished]")) == 1
+  expect tab.count(css(".spell:not(.dim)")) == 22 and tab.count(css("g.dim")) == 5
+  tab.click(css(".holdup[data-trade=plaster]"))
+  expect tab.count(css(".dim")) == 0
+}

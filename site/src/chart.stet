@@ -1,6 +1,6 @@
 // Lays out the plot with its axes and its key.
 import ./causes
-import ./job
+import ./margins { FloorBars, WeekBars }
 import ./player { Player }
 import ./plot { Plot }
 import ./scope { Scope }
@@ -18,20 +18,9 @@ pub view Chart() {
   <div class="chart">
     <Tower/>
     <Plot/>
-    <WeekNumbers/>
+    <FloorBars/>
+    <WeekBars/>
     <Player/>
   </div>
   <Scope/>
-}
-
-view WeekNumbers() {
-  live step = job.week_count.ceil_div(12)
-
-  <div class="week-numbers" aria-hidden="true">
-    for week in 0..job.week_count {
-      <span>
-        if week % @step == 0 { "{week + 1}" }
-      </span>
-    }
-  </div>
 }

@@ -82,3 +82,6 @@
 
 .readout.leftward { right: calc(100% + 6px); left: auto }
 .readout b { display: block }
+
+.spell, g { transition: opacity 0.15s }
+.dim { opacity: 0.16 }

@@ -6,6 +6,7 @@ import ./cursor
 import ./job
 import ./lines
 import ./regions { Place }
+import ./spotlight
 import ./surface { Surface }
 import ./survey { Spell }
 import ./trades { Trade }
@@ -73,6 +74,7 @@ view Shading(spell: Spell) {
   if causes.cause_of(spell.status) is some(cause) {
     <div
       class="spell"
+      class.dim={spotlight.dims(spell.status)}
       data-cause={cause.name}
       data-trade={spell.status.trade()?.name}
       style.left="{job.across(spell.first_day)}%"
@@ -85,7 +87,7 @@ view Shading(spell: Spell) {
 view Line(spells: List<Spell>, trade: Trade) {
   live strokes = lines.climb(spells, trade)
 
-  <g data-trade={trade.name}>
+  <g data-trade={trade.name} class.dim={spotlight.dims_line(trade)}>
     <path class="break" d={lines.path(lines.breaks(@strokes))}/>
     <path class="climb" d={lines.path(@strokes)}/>
   </g>

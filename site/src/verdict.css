@@ -15,7 +15,15 @@
   align-items: center;
   gap: 0.4rem;
   min-height: 1.5rem;
+  margin: 0 -0.4rem;
+  padding: 0 0.4rem;
+  border-radius: 4px;
+  font-size: inherit;
+  text-align: left;
 }
+
+.holdup:hover { background: var(--grid) }
+.holdup[aria-pressed="true"] { box-shadow: inset 0 0 0 1.5px var(--trade) }
 
 .floor-days { --fill: var(--ready) }
 .bar > * { transition: width 0.15s }

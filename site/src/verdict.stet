@@ -2,6 +2,7 @@
 import ./brush
 import ./causes { Cause }
 import ./findings { Holdup }
+import ./spotlight
 import ./tallies { FloorTally }
 import ./words
 
@@ -31,24 +32,29 @@ view Holdups(holdups: List<Holdup>) {
 
   <div class="holdups">
     <h3>"Days lost waiting for each trade"</h3>
-    for holdup in holdups key holdup.trade {
-      <div class="holdup" data-trade={holdup.trade.name}>
-        <span class="trade-name">{holdup.trade.label}</span>
-        <span class="bar">
-          <span class="floor-days" style.width="{words.share(holdup.floor_days, @longest)}%"></span>
-          <span
-            data-cause="blocked"
-            style.width="{words.share(holdup.crew_days, @longest)}%"
-          ></span>
-        </span>
-        <span class="number">" {holdup.floor_days}" <small>" + {holdup.crew_days}"</small></span>
-      </div>
-    }
+    for holdup in holdups key holdup.trade { <HoldupBar holdup={holdup} longest={@longest}/> }
     <ul class="key">
       <li><span class="swatch floor-days"></span>"Empty floors"</li>
       <li><span class="swatch" data-cause="blocked"></span>"Crews blocked behind it"</li>
     </ul>
   </div>
+}
+
+view HoldupBar(holdup: Holdup, longest: Int) {
+  <button
+    class="plain holdup"
+    data-trade={holdup.trade.name}
+    data-tip="{words.evidence(holdup)} Click to pick them out on the chart."
+    aria-pressed={spotlight.trade == holdup.trade}
+    on.click={spotlight.toggle(holdup.trade)}
+  >
+    <span class="trade-name">{holdup.trade.label}</span>
+    <span class="bar">
+      <span class="floor-days" style.width="{words.share(holdup.floor_days, longest)}%"></span>
+      <span data-cause="blocked" style.width="{words.share(holdup.crew_days, longest)}%"></span>
+    </span>
+    <span class="number">" {holdup.floor_days}" <small>" + {holdup.crew_days}"</small></span>
+  </button>
 }
 
 view Causes(tally: FloorTally) {
