@@ -25,7 +25,8 @@ html, body { background: var(--paper) }
 [data-cause="working"] { --fill: light-dark(#3b3835, #d8d4ce) }
 [data-cause="ready"] { --fill: light-dark(#fad67f, #75591a) }
 
-[data-cause="blocked"] { --fill: light-dark(#8f2d1c, #f0705a) }
+[data-cause="away"] { --fill: light-dark(#c4beb4, #5f5a53) }
+[data-cause="blocked"] { --fill: light-dark(#c23a20, #f0705a) }
 
 [data-cause="drying"] {
   --fill: radial-gradient(var(--drying) 0.9px, transparent 1.3px) 0 0 / 5px 5px
@@ -83,6 +84,10 @@ main {
   border-radius: 3px;
   background: var(--fill);
 }
+
+.panel > header { display: flex; flex-wrap: wrap; align-items: center; justify-content: space-between; gap: 0 1rem }
+.panel > header h2 { margin: 0; font-size: 1.1rem }
+.panel > header + p { margin: 0.1rem 0 0.6rem; font-size: 0.85rem }
 
 .panel h3 {
   margin: 0;

@@ -1,6 +1,7 @@
 import widgets/tooltips
 import ./brush
 import ./chart { Chart }
+import ./crew_days { CrewDays, DailyRecord }
 import ./cursor
 import ./job
 import ./sites
@@ -32,6 +33,8 @@ view Page() {
     <div class="board">
       <section class="panel" aria-label="Chart"><Chart/></section>
       <section class="panel" aria-label="Findings"><Verdict/></section>
+      <section class="panel" aria-label="Who was blocked"><CrewDays/></section>
+      <section class="panel" aria-label="Daily record"><DailyRecord/></section>
     </div>
     <tooltips.Tooltips/>
   </main>

@@ -11,7 +11,7 @@ pub view Verdict() {
 
   <div class="verdict">
     <div class="finding" role="status">
-      <h3>"{words.span_name("floor", brush.floors)} · {words.span_name("week", brush.weeks)}"</h3>
+      <h3>{words.region_name(brush.floors, brush.weeks)}</h3>
       <h2 data-trade={if @setters.size == 1 { @setters[0].trade.name }}>
         {words.verdict(@setters)}
       </h2>

@@ -1,7 +1,9 @@
 // The page's sentences and figures.
+import ./crews { CrewStatus }
 import ./findings { Holdup }
 import ./regions { Place, Span }
 import ./survey { Survey }
+import ./tallies { CrewTally }
 import ./trades { Trade }
 
 // It's rounded to the nearest whole percent, and nothing out of nothing is 0%.
@@ -19,12 +21,17 @@ pub fn listed(items: [Text]) -> Text {
   if items.size == 1 { last } else { "{items[..items.size - 1].join(", ")} and {last}" }
 }
 
+pub fn days(count: Int) -> Text { count.with_noun("day", "days") }
 pub fn floor_days(count: Int) -> Text { count.with_noun("floor-day", "floor-days") }
 pub fn crew_days(count: Int) -> Text { count.with_noun("crew-day", "crew-days") }
 
 // As in "floor 3" or "weeks 2–5", counting from 1.
 pub fn span_name(noun: Str, span: Span) -> Text {
   if span.size() == 1 { "{noun} {span.end}" } else { "{noun}s {span.first + 1}–{span.end}" }
+}
+
+pub fn region_name(floors: Span, weeks: Span) -> Text {
+  "{span_name("floor", floors)}, {span_name("week", weeks)}"
 }
 
 pub fn verdict(setters: [Holdup]) -> Text {
@@ -64,4 +71,29 @@ fn whereabouts(survey: Survey, trade: Trade, place: Place) -> Text {
     :not_started => "hadn't started on site"
     else => "were off site"
   }
+}
+
+pub fn crew_record(status: CrewStatus) -> Text {
+  match status {
+    :not_started => "Not started on site"
+    :working(floor) => "At work on floor {floor + 1}"
+    :away(floor) => "Off site, with floor {floor + 1} waiting"
+    :blocked(floor, holder) => "Kept off floor {floor + 1} by the {holder.crew}"
+    :waiting_to_dry(floor) => "Waiting for floor {floor + 1} to dry"
+    :finished => "Finished"
+  }
+}
+
+pub fn crew_summary(crew: CrewTally) -> Text {
+  if crew.total() == 0 { return "No days here." }
+  if crew.total() == crew.working { return "Worked {days(crew.working)}, and never stopped." }
+
+  var stops = List<Text>()
+  for index, count in crew.blocked_by {
+    if count > 0 { stops.push("{count} blocked by the {Trade.all[index].crew}") }
+  }
+
+  if crew.waiting_to_dry > 0 { stops.push("{crew.waiting_to_dry} waiting on drying") }
+  if crew.away > 0 { stops.push("{crew.away} off site") }
+  "Worked {days(crew.working)}, and spent {listed(stops)}."
 }
