@@ -3,6 +3,7 @@ import ./brush
 import ./chart { Chart }
 import ./crew_days { CrewDays, DailyRecord }
 import ./cursor
+import ./empty_rooms { EmptyRooms }
 import ./job
 import ./sites
 import ./spotlight
@@ -31,11 +32,12 @@ view Page() {
     </header>
     <Headline/>
     <div class="board">
-      <section class="panel" aria-label="Chart"><Chart/></section>
+      <section class="panel" id="chart" aria-label="Chart"><Chart/></section>
       <section class="panel" aria-label="Findings"><Verdict/></section>
       <section class="panel" aria-label="Who was blocked"><CrewDays/></section>
       <section class="panel" aria-label="Daily record"><DailyRecord/></section>
     </div>
+    <section class="panel" aria-label="Where rooms stood empty"><EmptyRooms/></section>
     <tooltips.Tooltips/>
   </main>
 }

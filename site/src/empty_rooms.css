@@ -1,0 +1,12 @@
+.length {
+  --fill: var(--ready);
+
+  display: grid;
+  grid-template-columns: 1.75rem clamp(1.5rem, 20vw, 20rem);
+  align-items: center;
+}
+
+/* Its numbers are drawn as names, dates and bars, which read best from the left. */
+.waits :global(th), .waits :global(td) { text-align: left }
+.waits :global(th button) { flex-direction: row; justify-content: flex-start }
+.waits { margin-bottom: 0.75rem; --row-background: var(--card) }

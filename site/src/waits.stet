@@ -1,0 +1,19 @@
+// Lists the wasted spells in a region, for the table.
+import ./regions { Region }
+import ./survey { Spell }
+
+// Each is cut to the region, so their days add up to its waste. The longest come first.
+pub fn wasted_spells(spells: [Spell], region: Region) -> List<Spell> {
+  claim every spell in result { spell.status.blamed() is not none and spell.days > 0 }
+
+  var found = spells.filter_map(spell => wasted_part(spell, region))
+  found.sort_by(spell => -Int(spell.days))
+  found
+}
+
+fn wasted_part(spell: Spell, region: Region) -> Spell? {
+  if spell.status.blamed() is none or not region.floors.has(spell.floor) { return none }
+  first_day = max(spell.first_day, region.days.first)
+  end = min(spell.first_day + spell.days, region.days.end)
+  if first_day < end { Spell { ..spell, first_day, days: end - first_day } } else { none }
+}
