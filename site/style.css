@@ -106,3 +106,6 @@ main {
 
 .key { display: flex; flex-wrap: wrap; gap: 0.1rem 1rem; margin: 0; padding: 0; font-size: 0.78rem }
 .key li { display: flex; align-items: center; gap: 0.35rem; margin: 0 }
+
+.panel [role="tablist"] { margin: -0.6rem 0 0.75rem }
+.panel [role="tabpanel"] { margin: 0; padding: 0 }

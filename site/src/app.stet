@@ -1,3 +1,4 @@
+import widgets/tabs
 import widgets/tooltips
 import ./brush
 import ./chart { Chart }
@@ -8,6 +9,7 @@ import ./job
 import ./sites
 import ./spotlight
 import ./verdict { Verdict }
+import ./what_if { WhatIf }
 import ./words
 
 fn open_site(number: Int) {
@@ -33,7 +35,7 @@ view Page() {
     <Headline/>
     <div class="board">
       <section class="panel" id="chart" aria-label="Chart"><Chart/></section>
-      <section class="panel" aria-label="Findings"><Verdict/></section>
+      <section class="panel" aria-label="Findings"><SidePanel/></section>
       <section class="panel" aria-label="Who was blocked"><CrewDays/></section>
       <section class="panel" aria-label="Daily record"><DailyRecord/></section>
     </div>
@@ -52,7 +54,14 @@ view Headline() {
       "The crews worked " <b>{@busy}</b> " of their days. The floors stood empty for "
       <mark>{@empty}</mark> " of theirs."
     </h2>
-    <p>"{job.site.name} is a made-up tower of {job.floor_count} floors. {job.site.story}"</p>
+    if job.is_replay {
+      <p>
+        "This is a replay of {job.site.name} with your changes. The thin lines are what was recorded. "
+        <button class="link" on.click={job.end_replay()}>"Back to the records"</button>
+      </p>
+    } else {
+      <p>"{job.site.name} is a made-up tower of {job.floor_count} floors. {job.site.story}"</p>
+    }
   </hgroup>
 }
 
@@ -64,4 +73,29 @@ view SitePicker() {
       </button>
     }
   </div>
+}
+
+table Side | label: Str {
+  findings | "Findings"
+  what_if  | "What if…"
+}
+
+view SidePanel() {
+  var side = Side.findings
+
+  <tabs.Tabs
+    id="side"
+    aria-label="Side panel"
+    items={Side.all}
+    selected={@side}
+    on.select={@side = value}
+  >
+    view label(tab) { "{tab.label}" }
+  </tabs.Tabs>
+  <tabs.Panel id="side">
+    match @side {
+      :findings => <Verdict/>
+      :what_if => <WhatIf/>
+    }
+  </tabs.Panel>
 }

@@ -39,7 +39,11 @@ view CrewBar(crew: CrewTally, longest: Int) {
 }
 
 pub view DailyRecord() {
-  <header><h2>"Daily record"</h2></header>
+  <header>
+    <h2>
+      if job.is_replay { "Replayed day" } else { "Daily record" }
+    </h2>
+  </header>
   <p class="muted">
     "{calendar.day_name(cursor.day)}, in week {calendar.week_of(cursor.day) + 1}."
   </p>

@@ -1,25 +1,41 @@
-// The site that's open, and the survey of its records.
+// The site that's open, and the survey of its records or of a replay with changed crews.
 import ./calendar
 import ./findings { Findings }
-import ./plans
+import ./plans { CrewPlan, Plan }
 import ./sites
 import ./survey { Survey }
 import ./tallies
+import ./trades { Trade }
 
 pub var site_number = 1
+var changed_plan: Plan? = none
 
 pub live site = sites.numbered(@site_number)
 pub live floor_count = @site.plan.floor_count
+pub live plan = @changed_plan else @site.plan
+pub live is_replay = @plan != @site.plan
 
-live logs = @site.plan.records()
+live recorded_logs = @site.plan.records()
+pub live recorded = Survey(@recorded_logs, plans.duration(@recorded_logs))
+pub live recorded_overall = Findings(@recorded, tallies.whole(@recorded))
 
-pub live week_count = calendar.weeks_to_cover(plans.duration(@logs))
+live logs = @plan.records()
+pub live duration = plans.duration(@logs)
+
+// The chart never shrinks below the records, so that a quicker replay is seen to end sooner.
+pub live week_count = calendar.weeks_to_cover(max(@duration, @recorded.day_count))
 pub live day_count = @week_count * calendar.days_in_week
 pub live shown = Survey(@logs, @day_count)
 pub live spells = @shown.spells()
 pub live overall = Findings(@shown, tallies.whole(@shown))
 
-pub fn open(number: Int) { @site_number = number }
+pub fn open(number: Int) { (@site_number, @changed_plan) = (number, none) }
+
+pub fn change_crew(trade: Trade, crew: CrewPlan) { @changed_plan = @plan.with_crew(trade, crew) }
+
+pub fn keep_one_beat() { @changed_plan = @plan.on_one_beat() }
+
+pub fn end_replay() { @changed_plan = none }
 
 // These give a place on the chart as a percentage of its width or its height.
 pub fn across(days: Int) -> F64 { 100.0 * F64(days) / F64(@day_count) }

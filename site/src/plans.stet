@@ -26,6 +26,24 @@ pub data Plan {
 
 pub fn Plan.crew(self, trade: Trade) -> CrewPlan { @crews[Int(trade)] }
 
+pub fn Plan.with_crew(self, trade: Trade, crew: CrewPlan) -> Plan {
+  var changed = copy self
+  changed.crews[Int(trade)] = crew
+  changed
+}
+
+// Every crew takes the concreters' pace, and starts on the day that the first floor should be dry.
+pub fn Plan.on_one_beat(self) -> Plan {
+  beat = @crew(:concrete).days_per_floor
+  var changed = copy self, start = 0
+  for trade in Trade.all {
+    changed.crews[Int(trade)] = CrewPlan { start, days_per_floor: beat }
+    start += beat + trade.drying_days
+  }
+
+  changed
+}
+
 // The luck belongs to the floor and the trade, so a replay at another pace meets the same luck.
 fn Plan.days_needed(self, trade: Trade, floor: Floor) -> Int {
   usual = @crew(trade).days_per_floor

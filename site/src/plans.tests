@@ -54,3 +54,8 @@ test "made-up records could have happened" (
     expect log.visits.all(visit => log.turn(visit.day) == :open_to(visit.trade))
   }
 }
+
+test "with no mishaps, one beat wastes nothing" (crews: [CrewPlan; 6]) {
+  logs = Plan { floor_count: 3, crews }.on_one_beat().records()
+  for day in 0..duration(logs) { expect logs.all(log => log.status(day).blamed() is none) }
+}

@@ -25,6 +25,7 @@
 }
 
 .climb { stroke-width: 3px }
+.recorded { stroke-width: 1px; opacity: 0.55 }
 .break { stroke-width: 1.5px; stroke-dasharray: 1 4 }
 
 .line-label {

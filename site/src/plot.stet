@@ -22,6 +22,7 @@ pub view Plot() {
       role="img"
       aria-label="Each trade's climb through the floors, week by week"
     >
+      if job.is_replay { <RecordedLines/> }
       for trade in Trade.all { <Line spells={job.spells} trade={trade}/> }
     </svg>
     for trade in Trade.all { <LineLabel trade={trade}/> }
@@ -91,6 +92,14 @@ view Line(spells: List<Spell>, trade: Trade) {
     <path class="break" d={lines.path(lines.breaks(@strokes))}/>
     <path class="climb" d={lines.path(@strokes)}/>
   </g>
+}
+
+view RecordedLines() {
+  live spells = job.recorded.spells()
+
+  for trade in Trade.all {
+    <path class="recorded" data-trade={trade.name} d={lines.path(lines.climb(@spells, trade))}/>
+  }
 }
 
 view LineLabel(trade: Trade) {

@@ -12,7 +12,7 @@ const harbor_point = Site {
   story: "Every crew works at its own speed.",
   plan: Plan {
     floor_count: 16,
-    crews: [crew(0, 4), crew(10, 4), crew(20, 7), crew(60, 2), crew(72, 4), crew(90, 4)],
+    crews: [crew(0, 3), crew(10, 4), crew(20, 7), crew(60, 2), crew(72, 4), crew(90, 4)],
     setbacks: [
       :called_away(:wiring, 35, 8),
       :short_of_parts(:wiring, 11, 16),

@@ -25,6 +25,11 @@ pub fn days(count: Int) -> Text { count.with_noun("day", "days") }
 pub fn floor_days(count: Int) -> Text { count.with_noun("floor-day", "floor-days") }
 pub fn crew_days(count: Int) -> Text { count.with_noun("crew-day", "crew-days") }
 
+pub fn change_in_days(change: Int) -> Text {
+  if change == 0 { return "as recorded" }
+  "{if change < 0 { "−" } else { "+" }}{days(change.abs())}"
+}
+
 // As in "floor 3" or "weeks 2–5", counting from 1.
 pub fn span_name(noun: Str, span: Span) -> Text {
   if span.size() == 1 { "{noun} {span.end}" } else { "{noun}s {span.first + 1}–{span.end}" }

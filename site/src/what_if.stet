@@ -1,0 +1,88 @@
+// Replays the job with crews that work at another pace or start on another day.
+import ./calendar
+import ./findings { Findings }
+import ./job
+import ./plans { CrewPlan }
+import ./trades { Trade }
+import ./words
+
+pub view WhatIf() {
+  <div class="what-if">
+    <p>"Change a crew, and the whole job is replayed with the same mishaps."</p>
+    <div>
+      for trade in Trade.all { <CrewSliders trade={trade} crew={job.plan.crew(trade)}/> }
+    </div>
+    <div class="row">
+      <button
+        class="small"
+        data-tip="Sizes every crew to match the concreters' pace, and starts each as soon as it can."
+        disabled={job.plan == job.plan.on_one_beat()}
+        on.click={job.keep_one_beat()}
+      >
+        "Put all on one beat"
+      </button>
+    </div>
+    <Outcomes/>
+  </div>
+}
+
+view CrewSliders(trade: Trade, crew: CrewPlan) {
+  live recorded = job.site.plan.crew(trade)
+
+  <div class="crew-sliders" data-trade={trade.name}>
+    <span class="trade-name">{trade.label}</span>
+    <label class.changed={crew.days_per_floor != @recorded.days_per_floor}>
+      "{words.days(crew.days_per_floor)} a floor"
+      <input
+        type="range"
+        aria-label="{trade.label}, days a floor"
+        min="1"
+        max={plans.slowest_pace}
+        value={crew.days_per_floor}
+        on.input={job.change_crew(trade, CrewPlan { ..crew, days_per_floor: value })}
+      />
+    </label>
+    <label class.changed={crew.start != @recorded.start}>
+      "From {calendar.day_name(crew.start)}"
+      <input
+        type="range"
+        aria-label="{trade.label}, earliest start"
+        aria-valuetext={calendar.day_name(crew.start)}
+        min="0"
+        max={plans.latest_start}
+        value={crew.start}
+        on.input={job.change_crew(trade, CrewPlan { ..crew, start: value })}
+      />
+    </label>
+  </div>
+}
+
+fn blocked_days(found: Findings) -> Int { found.crews.sum(crew => crew.blocked()) }
+
+view Outcomes() {
+  <dl class="outcomes" aria-live="polite">
+    <Outcome
+      label="Last day's work"
+      figure={calendar.day_name(job.duration - 1)}
+      change={job.duration - job.recorded.day_count}
+    />
+    <Outcome
+      label="Floor-days wasted"
+      figure={job.overall.floors.wasted().with_commas()}
+      change={job.overall.floors.wasted() - job.recorded_overall.floors.wasted()}
+    />
+    <Outcome
+      label="Crew-days blocked"
+      figure={blocked_days(job.overall).with_commas()}
+      change={blocked_days(job.overall) - blocked_days(job.recorded_overall)}
+    />
+  </dl>
+}
+
+view Outcome(label: Str, figure: Str, change: Int) {
+  <div>
+    <dt>{label}</dt>
+    <dd><b>{figure}</b></dd>
+    <dd class.success={change < 0} class.danger={change > 0}>{words.change_in_days(change)}</dd>
+  </div>
+}

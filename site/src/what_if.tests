@@ -1,0 +1,63 @@
+import test_tabs { BrowserTab, css }
+import ./steps { brushed, cause_counts, open_linden_court }
+
+with test_tabs
+
+fn outcomes(tab: BrowserTab) -> Text { tab.texts(css(".outcomes dd")).join(" | ") }
+
+const as_recorded = "Thu 28 May | as recorded | 25 | as recorded | 5 | as recorded"
+
+// At four days a floor, the joiners fall a day further behind on each of floors 2 to 7, which
+// wastes 21 days. The hitch lets them catch up, and floors 8 to 10 wait 2, 3 and 4 days. They end
+// on day 68.
+test "a slower crew is replayed, and compared with the records" {
+  tab = open_linden_court()
+  tab.click("What if…")
+  expect outcomes(tab) == as_recorded and tab.count(css(".recorded")) == 0
+  tab.type("Joinery, days a floor", "4")
+  expect outcomes(tab) == "Thu 4 Jun | +5 days | 55 | +30 days | 2 | −3 days"
+  expect tab.count(css(".recorded")) == 6 and tab.is_visible("Replayed day")
+  expect (tab.attribute(css(".recorded[data-trade=joinery]"), "d") else "").ends_with("L64,-10.00")
+  expect brushed(tab) == "floors 1–10, weeks 1–14"
+
+  tab.click("Findings")
+  expect tab.texts(css(".finding h2")) == ["Joinery set the pace"]
+  expect tab.texts(css(".holdup .number"))[2..] == ["25 + 2", "0 + 0", "0 + 0", "30 + 0"]
+  tab.click("Back to the records")
+  expect cause_counts(tab) == ["180", "130", "5", "20"] and tab.is_visible("Daily record")
+}
+
+test "one beat takes away the day that each floor waited for plaster" {
+  tab = open_linden_court()
+  tab.click("What if…")
+  tab.click("Put all on one beat")
+  expect outcomes(tab).starts_with("Wed 27 May | −1 day | 15 | −10 days")
+  expect tab.value("Plaster, earliest start") == "10" and tab.is_disabled("Put all on one beat")
+}
+
+test "sliding back to the recorded pace ends the replay" {
+  tab = open_linden_court()
+  tab.click("What if…")
+  tab.type("Paint, days a floor", "9")
+  expect tab.is_visible("Back to the records")
+  tab.type("Paint, days a floor", "3")
+  expect outcomes(tab) == as_recorded and not tab.is_visible("Back to the records")
+}
+
+test "a brush and a cursor in weeks that only a replay had come back to the last week" {
+  tab = open_linden_court()
+  tab.click("What if…")
+  tab.type("Joinery, earliest start", "100")
+  tab.type("First week", "20")
+  tab.type("Day", "120")
+  tab.click("Back to the records")
+  expect brushed(tab) == "floors 1–10, week 13" and tab.texts(css(".date")) == ["Fri 29 May"]
+}
+
+test "changes don't follow you to another site" {
+  tab = open_linden_court()
+  tab.click("What if…")
+  tab.type("Paint, days a floor", "9")
+  tab.click("Mill Yard")
+  expect tab.value("Paint, days a floor") == "4" and tab.count(css(".recorded")) == 0
+}
