@@ -1,5 +1,7 @@
+import icons { Icon }
 import widgets/tabs
 import widgets/tooltips
+import ./address
 import ./brush
 import ./chart { Chart }
 import ./crew_days { CrewDays, DailyRecord }
@@ -19,6 +21,8 @@ fn open_site(number: Int) {
   cursor.reset()
   spotlight.clear()
 }
+
+fn open_random_site() { open_site(100 + Random.below(9900)) }
 
 fn escape() {
   if brush.is_dragging { return brush.cancel_drag() }
@@ -72,6 +76,9 @@ view SitePicker() {
         {site.name}
       </button>
     }
+    <button aria-pressed={job.site_number > sites.samples.size} on.click={open_random_site()}>
+      <Icon name={icons.dices}/> "Random"
+    </button>
   </div>
 }
 
