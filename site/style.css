@@ -109,3 +109,9 @@ main {
 
 .panel [role="tablist"] { margin: -0.6rem 0 0.75rem }
 .panel [role="tabpanel"] { margin: 0; padding: 0 }
+
+@media (width < 40rem) {
+  main { padding: 0.75rem 0.6rem 2rem }
+  .panel { padding: 0.75rem }
+  .masthead .segmented button { padding-inline: 0.5rem; font-size: 0.8rem }
+}

@@ -8,6 +8,7 @@ import ./crew_days { CrewDays, DailyRecord }
 import ./cursor
 import ./empty_rooms { EmptyRooms }
 import ./job
+import ./method { Method }
 import ./sites
 import ./spotlight
 import ./verdict { Verdict }
@@ -44,6 +45,7 @@ view Page() {
       <section class="panel" aria-label="Daily record"><DailyRecord/></section>
     </div>
     <section class="panel" aria-label="Where rooms stood empty"><EmptyRooms/></section>
+    <Method/>
     <tooltips.Tooltips/>
   </main>
 }

@@ -51,3 +51,12 @@ test "picking out a trade lights its work and the days it answers for, but not i
   tab.click(css(".holdup[data-trade=plaster]"))
   expect tab.count(css(".dim")) == 0
 }
+
+test "the page fits a phone, even with the last floor's readout open" {
+  tab = open_linden_court()
+  tab.resize(360, 740)
+  steps.point(tab, ".plot .surface", 10, 32)
+  expect tab.is_visible(css(".readout")) and not tab.overflows_horizontally(css("html"))
+  tab.click("What if…")
+  expect not tab.overflows_horizontally(css("html"))
+}

@@ -1,10 +1,12 @@
 .chart-heading { display: flex; flex-wrap: wrap; justify-content: space-between; gap: 0.25rem 1rem }
 .chart-heading small { color: var(--muted-foreground); font-size: 0.78rem }
 
+.line-key { display: none }
+
 .chart {
   display: grid;
   grid-template:
-    "tower    plot  floors" clamp(20rem, 100vh - 26rem, 36rem)
+    "tower    plot  floors" clamp(20rem, 100vh - 26rem, 29rem)
     "captions weeks .     " 4.5rem
     "play     days  date  " auto
     / 7.5rem minmax(0, 1fr) 5.5rem;
@@ -16,6 +18,8 @@
 }
 
 @media (width < 40rem) {
+  .line-key { display: flex; column-gap: 0.6rem }
+
   .chart {
     grid-template:
       "tower    plot " 21rem
@@ -24,6 +28,6 @@
       "play     .    " auto
       / 5.4rem minmax(0, 1fr);
     column-gap: 0.4rem;
-    margin-right: 0.6rem;
+    margin: 2.2rem 0.3rem 0.6rem 0;
   }
 }

@@ -10,3 +10,12 @@
 .waits :global(th), .waits :global(td) { text-align: left }
 .waits :global(th button) { flex-direction: row; justify-content: flex-start }
 .waits { margin-bottom: 0.75rem; --row-background: var(--card) }
+
+.link { white-space: nowrap }
+
+@media (width < 40rem) {
+  .waits :global(th), .waits :global(td) { padding-inline: 0.3rem; font-size: 0.78rem; white-space: normal }
+  .waits :global(th button) { white-space: normal }
+  .length { display: block }
+  .length .bar { display: none }
+}

@@ -71,7 +71,7 @@
   position: absolute;
   bottom: calc(100% + 6px);
   left: calc(100% + 6px);
-  width: min(13rem, 36vw);
+  width: min(13rem, 31vw);
   margin: 0;
   padding: 0.45rem 0.6rem;
   border-radius: 6px;
@@ -86,3 +86,9 @@
 
 .spell, g { transition: opacity 0.15s }
 .dim { opacity: 0.16 }
+
+/* On a phone the lines end too close together for labels, so the chart has a key for them. */
+@media (width < 40rem) {
+  .line-label { display: none }
+  .climb { stroke-width: 2px }
+}

@@ -1,4 +1,4 @@
-.verdict { display: grid; gap: 0.9rem; font-size: 0.85rem }
+.verdict { display: grid; gap: clamp(0.9rem, 18vh - 8rem, 2rem); font-size: 0.85rem }
 
 /* It keeps its height, so that the bars below don't jump about during a drag. */
 .finding { min-height: 6.7rem }
@@ -6,7 +6,7 @@
 .finding p { margin: 0; line-height: 1.4 }
 
 .holdups, .causes { display: grid; gap: 0.3rem }
-.holdups { gap: 0 }
+.holdups { gap: clamp(0px, 5vh - 2.5rem, 0.4rem) }
 .holdups .key { margin-top: 0.2rem }
 
 .holdup {

@@ -72,7 +72,7 @@ view Causes(tally: FloorTally) {
       <div class="cause">
         <span class="swatch" data-cause={cause.name}></span>
         <span>{cause.label} <small>" {cause.meaning}"</small></span>
-        <b class="number">" {cause.days_in(tally)}"</b>
+        <b class="number">" {cause.days_in(tally).with_commas()}"</b>
         <small class="number">" {words.percent(cause.days_in(tally), tally.total())}"</small>
       </div>
     }
