@@ -1,4 +1,6 @@
-import test_tabs { css }
+import test_tabs { css, open_tab }
+import ./model
+import ./regions { Region, Span }
 import ./steps { open_linden_court }
 
 with test_tabs
@@ -59,4 +61,28 @@ test "the page fits a phone, even with the last floor's readout open" {
   expect tab.is_visible(css(".readout")) and not tab.overflows_horizontally(css("html"))
   tab.click("What if…")
   expect not tab.overflows_horizontally(css("html"))
+}
+
+test "the busier sites show the figures that a second way of counting gives" {
+  region = Region { floors: Span.between(2, 11), days: Span.between(20, 94) }
+  for site in [1, 2, 4821] {
+    tab = open_tab("/?site={site}&floors=3-12&weeks=5-19")
+    counts = model.count(sites.numbered(site).plan.records(), region)
+    expect steps.cause_counts(tab)
+      == [counts.working, counts.drying, counts.unfinished, counts.ready].map(n => "{n}")
+    expect tab.texts(css(".holdup .number")).map(text => text.cut(' ').0.to_int())
+      == counts.blamed.map(n => some(n))
+  }
+}
+
+test "the pace setter changes with the weeks that are brushed" {
+  tab = open_tab("/")
+  expect tab.texts(css(".finding h2")) == ["Plaster set the pace"]
+  tab.type("Last week", "10")
+  expect tab.texts(css(".finding h2")) == ["Wiring set the pace"]
+}
+
+test "aimless use breaks nothing" {
+  set_time_limit(120s)
+  open_tab("/").run_random_steps(60)
 }

@@ -15,6 +15,13 @@ pub data Findings { floors: FloorTally, crews: List<CrewTally>, holdups: List<Ho
 pub fn Findings.new(survey: Survey, region: Region) -> Findings {
   require tallies.is_inside(region, survey)
 
+  // However the chart is brushed, a trade's floor-days are just those that the records blame on it.
+  claim every holdup in result.holdups {
+    holdup.floor_days == region.places().count(place => {
+      survey.logs[place.floor].status(place.day).blamed() == holdup.trade
+    })
+  }
+
   crews = Trade.all.map(trade => tallies.crew_tally(survey, region, trade))
   holdups = Trade.all.map(trade => Holdup {
     trade,

@@ -1,4 +1,7 @@
+import ./model
+import ./plans
 import ./regions { Span }
+import ./sites
 import ./sketches { floor_log }
 
 // The electricians leave the second floor for days 7 to 11, and the plasterers are stuck behind
@@ -46,4 +49,33 @@ test "trades that tie share the blame" {
   paint = Holdup { trade: :paint, floor_days: 4, crew_days: 0 }
   screed = Holdup { trade: :screed, floor_days: 1, crew_days: 3 }
   expect pace_setters([screed, Holdup { ..paint, floor_days: 3 }, paint]) == [screed, paint]
+}
+
+test "any brush on any site agrees with a second way of counting" (site: u8, corners: [u8; 4]) {
+  logs = sites.numbered(site).plan.records()
+  tower = Survey(logs, plans.duration(logs))
+  region = Region {
+    floors: Span.between(Int(corners[0]) % logs.size, Int(corners[1]) % logs.size),
+    days: Span.between(Int(corners[2]) % tower.day_count, Int(corners[3]) % tower.day_count),
+  }
+
+  (found, expected) = (Findings(tower, region), model.count(logs, region))
+  expect found.floors == FloorTally {
+    working: expected.working,
+    drying: expected.drying,
+    unfinished: expected.unfinished,
+    ready: expected.ready,
+  }
+
+  expect found.holdups.map(holdup => holdup.floor_days) == expected.blamed
+  expect found.crews.sum(crew => crew.working) == expected.working
+}
+
+test "every day from a crew's first record to its last is counted once" (site: u8) {
+  logs = sites.numbered(site).plan.records()
+  tower = Survey(logs, plans.duration(logs))
+  for crew in Findings(tower, tallies.whole(tower)).crews {
+    days = logs.flat_map(log => log.days_worked(crew.trade)).sorted()
+    expect crew.total() == days[days.size - 1] - days[0] + 1
+  }
 }

@@ -101,7 +101,22 @@ pub fn FloorLog.status(self, day: Day) -> Status {
   claim if must_dry(self, day) { result.blamed() is none }
   claim if result.blamed() is some(trade) { prerequisites_met(self, trade, day) }
 
-  // Nor is anyone blamed once they've finished.
+  // Nobody is let off, either. An empty floor that's free for a trade with work left there is put
+  // down to that trade, as unfinished if it had begun.
+  claim every visit in @visits {
+    if visit.day > day
+        and not is_worked
+        and not must_dry(self, day)
+        and prerequisites_met(self, visit.trade, day) {
+      if any other in @visits { other.trade == visit.trade and other.day < day } {
+        result == :unfinished(visit.trade)
+      } else {
+        result == (if visit.trade == :concrete { :unbuilt } else { :ready(visit.trade) })
+      }
+    }
+  }
+
+  // Nobody is blamed once they've finished.
   claim if result.blamed() is some(trade) {
     (every visit in @visits { visit.trade != trade })
       or (any visit in @visits { visit.trade == trade and visit.day > day })
