@@ -115,3 +115,7 @@ main {
   .panel { padding: 0.75rem }
   .masthead .segmented button { padding-inline: 0.5rem; font-size: 0.8rem }
 }
+
+@media (prefers-reduced-motion: reduce) {
+  * { transition: none !important }
+}

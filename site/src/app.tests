@@ -1,4 +1,4 @@
-import test_tabs { css, open_tab }
+import test_tabs { css, open_blank_tab, open_tab }
 import ./model
 import ./regions { Region, Span }
 import ./steps { open_linden_court }
@@ -41,6 +41,30 @@ test "the findings for a whole site are those worked out by hand" {
   expect tab.texts(css(".waste b")) == ["25 floor-days"]
   expect tab.texts(css(".headline h2"))
     == ["The crews worked 90% of their days. The floors stood empty for 46% of theirs."]
+}
+
+test "the bars and the sentence say what the figures do" {
+  tab = open_blank_tab()
+  tab.set_reduced_motion(true)
+  tab.visit("/?site=3")
+  expect tab.texts(css(".finding p")) == [
+    "Floors stood empty for 25 floor-days waiting for the plasterers, and the trades behind them lost 5 crew-days.",
+  ]
+  expect steps.bar_parts(tab, ".holdup[data-trade=plaster] .bar", 30) == "25 5"
+  expect steps.bar_parts(tab, ".causes .bar", 335) == "180 130 5 20"
+  expect steps.bar_parts(tab, ".floor-bar:nth-of-type(8) .parts", 19) == "13 5 1"
+}
+
+test "the cursor and the lines' labels stand on their days" {
+  tab = open_linden_court()
+  tab.type("Day", "34")
+  plot = tab.bounding_box(css(".lines"))
+  expect ((tab.bounding_box(css(".day-cursor")).x - plot.x) / plot.width * 65.0).round() == 34.0
+
+  // The plasterers reach the roof after 46 of the 65 days.
+  expect (tab.attribute(css(".line-label[data-trade=plaster]"), "style") else "").contains(
+    "left: 70.7"
+  )
 }
 
 test "picking out a trade lights its work and the days it answers for, but not its drying" {

@@ -13,9 +13,8 @@ test "each crew's days are told, with who blocked it" {
     "Worked 30 days, and spent 5 waiting on drying.",
     "Worked 30 days, and spent 3 blocked by the plasterers and 2 waiting on drying.",
   ]
-  parts = tab.bounding_boxes(css(".crew[data-trade=screed] .bar span"))
-  whole = tab.bounding_box(css(".crew[data-trade=screed] .bar")).width
-  expect parts.map(part => (35.0 * part.width / whole).to_fixed(0))[..3].join(" ") == "30 2 3"
+  expect steps.bar_parts(tab, ".crew[data-trade=screed] .bar", 35) == "30 2 3"
+  expect steps.bar_parts(tab, ".crew[data-trade=plaster] .bar", 35) == "30 5"
 }
 
 test "only the brushed floors and weeks count" {

@@ -31,3 +31,10 @@ pub fn brushed(tab: BrowserTab) -> Text {
 
 // The days of work, of drying, left unfinished, and with the next crew elsewhere.
 pub fn cause_counts(tab: BrowserTab) -> List<Text> { tab.texts(css(".cause b")) }
+
+// The widths of the parts of a bar that show, where the whole bar stands for `full` days.
+pub fn bar_parts(tab: BrowserTab, bar: Str, full: Int) -> Text {
+  day_width = tab.bounding_box(css(bar)).width / F64(full)
+  days = tab.bounding_boxes(css("{bar} > span")).map(part => (part.width / day_width).to_fixed(0))
+  days.filter(count => count != "0").join(" ")
+}
