@@ -69,6 +69,12 @@ test "the sliders brush too, and nobody is blamed where floors only dried" {
   expect cause_counts(tab) == ["180", "130", "5", "20"] and tab.value("Last floor") == "10"
 }
 
+test "the headline stays about the whole tower" {
+  tab = open_linden_court()
+  tab.type("Last week", "2")
+  expect tab.texts(css(".headline h2 > *")) == ["90%", "46%"]
+}
+
 test "a brush over nothing says so" {
   tab = open_linden_court()
   tab.type("First floor", "9")

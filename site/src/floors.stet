@@ -10,7 +10,7 @@ pub data Visit { day: Day, trade: Trade }
 // All of one floor's records, in any order. A trade finishes the floor on its last recorded day.
 pub data FloorLog { visits: List<Visit> = [] }
 
-// Who may work on a floor. Only the trade that it's open to can be blamed for that day.
+// Who may work on a floor. If it stands empty, only the trade that it's open to can be blamed.
 pub type Turn = open_to(Trade) | drying(Trade) | done
 
 pub type Status =
