@@ -16,6 +16,7 @@ pub fn Findings.new(survey: Survey, region: Region) -> Findings {
   require tallies.is_inside(region, survey)
 
   // However the chart is brushed, a trade's floor-days are just those that the records blame on it.
+  claim result.holdups.map(holdup => holdup.trade) == Trade.all
   claim every holdup in result.holdups {
     holdup.floor_days == region.places().count(place => {
       survey.logs[place.floor].status(place.day).blamed() == holdup.trade

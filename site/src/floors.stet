@@ -109,9 +109,11 @@ pub fn FloorLog.status(self, day: Day) -> Status {
         and not must_dry(self, day)
         and prerequisites_met(self, visit.trade, day) {
       if any other in @visits { other.trade == visit.trade and other.day < day } {
-        result == :unfinished(visit.trade)
+        result == :unfinished(visit.trade) and result.blamed() == visit.trade
+      } else if visit.trade == :concrete {
+        result == :unbuilt
       } else {
-        result == (if visit.trade == :concrete { :unbuilt } else { :ready(visit.trade) })
+        result == :ready(visit.trade) and result.blamed() == visit.trade
       }
     }
   }
