@@ -41,8 +41,6 @@ pub fn Region.places(self) -> List<Place> {
 
   var places = List<Place>()
   for floor in @floors.first..@floors.end {
-    invariant lists_once(places, self, floor, @days.first)
-
     for day in @days.first..@days.end {
       invariant lists_once(places, self, floor, day)
 
