@@ -37,7 +37,7 @@ pub fn Status.trade(self) -> Trade? {
   }
 }
 
-// The brief's rules are stated with the next three, which share nothing with the code below.
+// The brief's rules are stated with these spec functions, which share nothing with the code below.
 pub spec fn is_last_visit(log: FloorLog, visit: Visit) -> Bool {
   every other in log.visits { other.trade != visit.trade or other.day <= visit.day }
 }
@@ -60,6 +60,18 @@ pub spec fn prerequisites_met(log: FloorLog, trade: Trade, day: Day) -> Bool {
   }
 }
 
+pub spec fn has_finished(log: FloorLog, trade: Trade, day: Day) -> Bool {
+  (any visit in log.visits { visit.trade == trade })
+    and (every visit in log.visits { visit.trade != trade or visit.day < day })
+}
+
+// The trade has work to do here, and nothing stands in its way.
+pub spec fn is_open_to(log: FloorLog, trade: Trade, day: Day) -> Bool {
+  prerequisites_met(log, trade, day)
+    and not must_dry(log, day)
+    and not has_finished(log, trade, day)
+}
+
 pub fn FloorLog.days_worked(self, trade: Trade) -> List<Day> {
   @visits.filter(visit => visit.trade == trade).map(visit => visit.day)
 }
@@ -73,6 +85,8 @@ pub fn FloorLog.began_before(self, trade: Trade, day: Day) -> Bool {
 }
 
 pub fn FloorLog.finished_before(self, trade: Trade, day: Day) -> Bool {
+  claim result == has_finished(self, trade, day)
+
   @began_before(trade, day) and @visits.all(visit => visit.trade != trade or visit.day < day)
 }
 
@@ -84,6 +98,7 @@ fn FloorLog.is_drying(self, trade: Trade, day: Day) -> Bool {
 pub fn FloorLog.turn(self, day: Day) -> Turn {
   claim (result is :drying(_)) == must_dry(self, day)
   claim if result is :open_to(trade) { prerequisites_met(self, trade, day) }
+  claim every trade: Trade { (result == :open_to(trade)) == is_open_to(self, trade, day) }
 
   // Drying comes first, so that it's respected even where trades worked out of order.
   if Trade.all.first_where(trade => @is_drying(trade, day)) is some(wet) { return :drying(wet) }
