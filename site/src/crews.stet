@@ -96,7 +96,7 @@ pub fn crew_status(logs: [FloorLog], trade: Trade, day: Day) -> CrewStatus {
   if logs.find_where(log => log.has_visit(trade, day)) is some(floor) { return :working(floor) }
   if not logs.any(log => log.began_before(trade, day)) { return :not_started }
   next = logs.find_where(log => not log.finished_before(trade, day)) else return :finished
-  if logs.find_where(log => log.turn(day) == :open_to(trade)) is some(floor) { return :away(floor) }
+  if logs.find_where(log => log.is_turn_of(trade, day)) is some(floor) { return :away(floor) }
 
   match logs[next].turn(day) {
     :open_to(holder) => :blocked(next, source_of_delay(logs, next, holder, day))
@@ -120,11 +120,18 @@ fn source_of_delay(logs: [FloorLog], floor: Floor, holder: Trade, day: Day) -> T
   source else holder
 }
 
-// How long a crew stood between its previous work and the day that this floor opened to it. That's
-// 0 if the floor was ready first.
+// How long a crew stood with nowhere to go, between its previous work and the day that this floor
+// opened to it. That's 0 if the floor was ready before the crew came.
 fn days_kept_waiting(logs: [FloorLog], floor: Floor, trade: Trade) -> Int {
   arrival = logs[floor].days_worked(trade).min() else return 0
   earlier_days = logs.flat_map(log => log.days_worked(trade)).filter(day => day < arrival)
   previous = earlier_days.max() else return 0
-  if logs[floor].turn(arrival - 1) == :open_to(trade) { 0 } else { arrival - previous - 1 }
+  if logs[floor].is_turn_of(trade, arrival - 1) { return 0 }
+
+  var waited = 0
+  for day in previous + 1..arrival {
+    if not logs.any(log => log.is_turn_of(trade, day)) { waited += 1 }
+  }
+
+  waited
 }

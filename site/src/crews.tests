@@ -1,3 +1,4 @@
+import ./sites
 import ./sketches { floor_log }
 
 test "a crew behind a slow one is blocked by it, but not while the work dries" {
@@ -34,6 +35,34 @@ test "it's still blamed for the days that it would have needed anyway" {
 test "a crew that came late to a ready floor has no excuse" {
   logs = [floor_log("C....WP...S"), floor_log(".C....W....PP...S")]
   expect crew_status(logs, :screed, 12) == :blocked(1, :plaster)
+}
+
+test "days off site are no excuse" {
+  // The plasterers reach the second floor as it opens, but the third was theirs from day 7.
+  logs = ["C....WP...S", "..C....WWWPPPP...S", ".C....W.......P...S"].map(floor_log)
+  for day in 7..10 { expect crew_status(logs, :plaster, day) == :away(2) }
+  for day in 11..14 {
+    expect crew_status(logs, :screed, day) == :blocked(1, :plaster)
+  }
+}
+
+test "a crew that waited one day and was off site for two is excused for one" {
+  logs = ["C....WP...S", ".C....W.WWPPPP...S", "..C....W......P...S"].map(floor_log)
+  expect crew_status(logs, :plaster, 7) == :blocked(1, :wiring)
+  for day in 8..10 { expect crew_status(logs, :plaster, day) == :away(2) }
+  for day in 11..13 {
+    expect crew_status(logs, :screed, day) == :blocked(1, :plaster)
+  }
+
+  expect crew_status(logs, :screed, 13) == :blocked(1, :wiring)
+}
+
+test "on Plot 12, the plasterers don't answer for the screeders' days off site" {
+  logs = sites.numbered(12).plan.records()
+  for day in 68..=75 { expect crew_status(logs, :screed, day) == :away(5) }
+  for day in 76..=80 {
+    expect crew_status(logs, :paint, day) == :blocked(3, :screed)
+  }
 }
 
 test "a crew that could have gone to a higher floor is away, and not blocked" {

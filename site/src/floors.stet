@@ -106,6 +106,18 @@ pub fn FloorLog.turn(self, day: Day) -> Turn {
   :open_to(next)
 }
 
+// This is asked of every floor on a crew's idle days, so it rules most of them out cheaply.
+pub fn FloorLog.is_turn_of(self, trade: Trade, day: Day) -> Bool {
+  claim result == is_open_to(self, trade, day)
+
+  if @finished_before(trade, day) { return false }
+  if Trade.all.get(Int(trade) - 1) is some(ahead) and not @finished_before(ahead, day) {
+    return false
+  }
+
+  @turn(day) == :open_to(trade)
+}
+
 pub fn FloorLog.status(self, day: Day) -> Status {
   spec is_worked = any visit in @visits { visit.day == day }
   claim (result is :working(_)) == is_worked
