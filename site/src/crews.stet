@@ -112,7 +112,7 @@ fn source_of_delay(logs: [FloorLog], floor: Floor, holder: Trade, day: Day) -> T
   claim Int(result) <= Int(holder)
 
   if not logs[floor].has_visit(holder, day) { return holder }
-  days_left = logs[floor].days_worked(holder).count(worked => worked >= day)
+  days_left = logs[floor].days_left(holder, day)
   source = Trade.all.last_where(trade => {
     not holder.comes_before(trade) and days_kept_waiting(logs, floor, trade) < days_left
   })

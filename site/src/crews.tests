@@ -32,6 +32,12 @@ test "it's still blamed for the days that it would have needed anyway" {
   expect crew_status(logs, :screed, 12) == :blocked(1, :wiring)
 }
 
+test "a repeated record doesn't use up a crew's excuse" {
+  var logs = [floor_log("C....WP...S"), floor_log(".C....WWWPPPP...S")]
+  logs[1].visits.push(floors.Visit { day: 12, trade: :plaster })
+  expect crew_status(logs, :screed, 11) == :blocked(1, :wiring)
+}
+
 test "a crew that came late to a ready floor has no excuse" {
   logs = [floor_log("C....WP...S"), floor_log(".C....W....PP...S")]
   expect crew_status(logs, :screed, 12) == :blocked(1, :plaster)

@@ -76,6 +76,11 @@ pub fn FloorLog.days_worked(self, trade: Trade) -> List<Day> {
   @visits.filter(visit => visit.trade == trade).map(visit => visit.day)
 }
 
+// How many more days the trade works here, counting this one. A repeated record adds nothing.
+pub fn FloorLog.days_left(self, trade: Trade, day: Day) -> Size {
+  Set.of(@days_worked(trade).filter(worked => worked >= day)).size
+}
+
 pub fn FloorLog.has_visit(self, trade: Trade, day: Day) -> Bool {
   @visits.any(visit => visit.trade == trade and visit.day == day)
 }
