@@ -51,6 +51,62 @@ pub spec fn waits_for(logs: [FloorLog], floor: Floor, trade: Trade, day: Day) ->
     and (every lower in 0..floor { floors.has_finished(logs[lower], trade, day) })
 }
 
+// The crew left its previous work after `left`, and did nothing until `came`. That was its first
+// day on this floor, which hadn't been open to it the day before.
+pub spec fn was_held_back(
+  logs: [FloorLog],
+  floor: Floor,
+  trade: Trade,
+  left: Day,
+  came: Day,
+) -> Bool {
+  floor < logs.size
+    and left < came
+    and is_at_work(logs, trade, left)
+    and (every day in left + 1..came { not is_at_work(logs, trade, day) })
+    and (any visit in logs[floor].visits { visit.trade == trade and visit.day == came })
+    and (every visit in logs[floor].visits { visit.trade != trade or visit.day >= came })
+    and not floors.is_open_to(logs[floor], trade, came - 1)
+}
+
+// While it was held back from this floor, the crew spent at least this many days waiting.
+pub spec fn has_excuse(logs: [FloorLog], floor: Floor, trade: Trade, days: Int) -> Bool {
+  opaque
+
+  any left: Day {
+    any came: Day {
+      was_held_back(logs, floor, trade, left, came)
+        and range_list(left + 1, came).count(day => is_waiting(logs, trade, day)) >= days
+    }
+  }
+}
+
+// The floor is `holder`'s, and `blamed` answers for the crews that are kept off it. If the holder
+// is at work there, that's the nearest trade up the line that has no excuse for the work that's
+// left.
+pub spec fn answers_for(
+  logs: [FloorLog],
+  floor: Floor,
+  holder: Trade,
+  day: Day,
+  blamed: Trade,
+) -> Bool {
+  log = logs.get(floor) else return false
+  days = floors.work_left(log, holder, day).size()
+  if (any visit in log.visits { visit.trade == holder and visit.day == day })
+      and (any trade: Trade {
+        Int(trade) <= Int(holder) and not has_excuse(logs, floor, trade, days)
+      }) {
+    Int(blamed) <= Int(holder)
+      and not has_excuse(logs, floor, blamed, days)
+      and (every trade: Trade {
+        if Int(blamed) < Int(trade) <= Int(holder) { has_excuse(logs, floor, trade, days) }
+      })
+  } else {
+    blamed == holder
+  }
+}
+
 pub fn crew_status(logs: [FloorLog], trade: Trade, day: Day) -> CrewStatus {
   claim (result is :working(_)) == (any log in logs { log.visits.has(floors.Visit { day, trade }) })
   claim if result is :working(floor) {
@@ -84,6 +140,13 @@ pub fn crew_status(logs: [FloorLog], trade: Trade, day: Day) -> CrewStatus {
       and not floors.must_dry(logs[floor], day)
   }
 
+  // The blame starts at the trade whose floor it is, and only passes over crews that really waited.
+  claim if result is :blocked(floor, blamed) {
+    any holder: Trade {
+      floors.is_open_to(logs[floor], holder, day) and answers_for(logs, floor, holder, day, blamed)
+    }
+  }
+
   // A crew is only called away when it had a floor to go to, and the lowest of those is named.
   claim if result is :away(floor) {
     floor < logs.size
@@ -105,33 +168,108 @@ pub fn crew_status(logs: [FloorLog], trade: Trade, day: Day) -> CrewStatus {
   }
 }
 
+// A crew that was off site from one piece of work until its first day on a floor can't pass the
+// blame for that floor to anyone. This goes by what the page shows, and not by `has_excuse`.
+pub proof fn off_site_is_no_excuse(
+  logs: [FloorLog],
+  floor: Floor,
+  holder: Trade,
+  left: Day,
+  came: Day,
+  behind: Trade,
+  day: Day,
+) {
+  require floor < logs.size and left < came
+  require crew_status(logs, holder, left) is :working(_)
+  require every between in left + 1..came { crew_status(logs, holder, between) is :away(_) }
+  require logs[floor].has_visit(holder, came) and not logs[floor].began_before(holder, came)
+  require logs[floor].turn(day) == :open_to(holder)
+  claim if crew_status(logs, behind, day) is :blocked(at, blamed) and at == floor {
+    blamed == holder
+  }
+
+  prove is_at_work(logs, holder, left)
+  prove every between in left + 1..came {
+    not is_at_work(logs, holder, between) and not is_waiting(logs, holder, between)
+  } by {
+    prove crew_status(logs, holder, between) is :away(_)
+  }
+
+  prove every from: Day {
+    every to: Day {
+      if was_held_back(logs, floor, holder, from, to) { from == left and to == came }
+    }
+  }
+
+  prove range_list(left + 1, came).count(it => is_waiting(logs, holder, it)) == 0
+
+  days = floors.work_left(logs[floor], holder, day).size()
+  prove if logs[floor].has_visit(holder, day) {
+    floors.work_left(logs[floor], holder, day).has(day) and days > 0
+  }
+
+  prove if days > 0 { not has_excuse(logs, floor, holder, days) }
+  prove every blamed: Trade {
+    if answers_for(logs, floor, holder, day, blamed) { blamed == holder }
+  }
+}
+
 // A crew that's at work on a floor may only be there so late because it had to wait for it. If it
 // would have been done by now but for that wait, the blame goes up the line to where the delay
 // began.
 fn source_of_delay(logs: [FloorLog], floor: Floor, holder: Trade, day: Day) -> Trade {
   claim Int(result) <= Int(holder)
+  claim answers_for(logs, floor, holder, day, result)
 
   if not logs[floor].has_visit(holder, day) { return holder }
   days_left = logs[floor].days_left(holder, day)
-  source = Trade.all.last_where(trade => {
-    not holder.comes_before(trade) and days_kept_waiting(logs, floor, trade) < days_left
-  })
+  prove days_left > 0
+  for index, trade in reverse Trade.all {
+    invariant every passed: Trade {
+      if index <= Int(passed) <= Int(holder) { has_excuse(logs, floor, passed, days_left) }
+    }
 
-  source else holder
+    if holder.comes_before(trade) { continue }
+    if days_kept_waiting(logs, floor, trade) < days_left { return trade }
+  }
+
+  holder
 }
 
 // How long a crew stood with nowhere to go, between its previous work and the day that this floor
 // opened to it. That's 0 if the floor was ready before the crew came.
 fn days_kept_waiting(logs: [FloorLog], floor: Floor, trade: Trade) -> Int {
+  claim every days: Size {
+    if days > 0 { (result >= days) == has_excuse(logs, floor, trade, days) }
+  }
+
   arrival = logs[floor].days_worked(trade).min() else return 0
-  earlier_days = logs.flat_map(log => log.days_worked(trade)).filter(day => day < arrival)
-  previous = earlier_days.max() else return 0
+  previous = last_day_before(logs, trade, arrival) else return 0
+  prove every left: Day {
+    every came: Day {
+      if was_held_back(logs, floor, trade, left, came) { left == previous and came == arrival }
+    }
+  }
+
   if logs[floor].is_turn_of(trade, arrival - 1) { return 0 }
 
+  prove was_held_back(logs, floor, trade, previous, arrival)
   var waited = 0
   for day in previous + 1..arrival {
+    invariant waited == range_list(previous + 1, day).count(past => is_waiting(logs, trade, past))
+
+    prove is_idle(logs, trade, day)
     if not logs.any(log => log.is_turn_of(trade, day)) { waited += 1 }
   }
 
   waited
+}
+
+fn last_day_before(logs: [FloorLog], trade: Trade, end: Day) -> Day? {
+  claim if result is some(last) { last < end and is_at_work(logs, trade, last) }
+  claim every day in 0..end {
+    if is_at_work(logs, trade, day) { result is some(last) and day <= last }
+  }
+
+  logs.flat_map(log => log.days_worked(trade)).filter(day => day < end).max()
 }
