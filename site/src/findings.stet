@@ -14,6 +14,10 @@ pub data Findings { floors: FloorTally, crews: List<CrewTally>, holdups: List<Ho
 
 pub fn Findings.new(survey: Survey, region: Region) -> Findings {
   require tallies.is_inside(region, survey)
+  claim tallies.counts_floor_days(result.floors, survey.logs, region.places())
+
+  // Every wasted floor-day is charged to one trade, and no other day is.
+  claim result.holdups.sum(holdup => holdup.floor_days) == result.floors.wasted()
 
   // However the chart is brushed, a trade's floor-days are just those that the records blame on it.
   claim result.holdups.map(holdup => holdup.trade) == Trade.all
@@ -30,6 +34,12 @@ pub fn Findings.new(survey: Survey, region: Region) -> Findings {
     crew_days: crews.sum(crew => crew.blocked_by[Int(trade)]),
   })
 
+  proof tallies.blamed_once(survey.logs, region.places())
+  prove holdups.map(it => it.floor_days)
+    == Trade.all.map(trade => tallies.days_put_down_to(survey.logs, region.places(), trade))
+  prove holdups.sum(it => it.floor_days) == holdups.map(it => it.floor_days).sum()
+  prove holdups.sum(it => it.floor_days)
+    == Trade.all.sum(trade => tallies.days_put_down_to(survey.logs, region.places(), trade))
   Findings { floors: tallies.floor_tally(survey, region), crews, holdups }
 }
 

@@ -23,6 +23,10 @@ pub type Status =
 
 // The trade that answers for a day, which is none unless the day was wasted.
 pub fn Status.blamed(self) -> Trade? {
+  claim every trade: Trade {
+    (result == trade) == (self == :unfinished(trade) or self == :ready(trade))
+  }
+
   match self {
     :unfinished(trade) | :ready(trade) => trade
     else => none
@@ -58,6 +62,10 @@ pub spec fn prerequisites_met(log: FloorLog, trade: Trade, day: Day) -> Bool {
         })
     }
   }
+}
+
+pub spec fn has_begun(log: FloorLog, trade: Trade, day: Day) -> Bool {
+  any visit in log.visits { visit.trade == trade and visit.day < day }
 }
 
 pub spec fn has_finished(log: FloorLog, trade: Trade, day: Day) -> Bool {
@@ -149,6 +157,27 @@ pub fn FloorLog.status(self, day: Day) -> Status {
   claim (result is :working(_)) == is_worked
   claim if result is :working(trade) { @visits.has(Visit { day, trade }) }
   claim (result is :drying(_)) == (must_dry(self, day) and not is_worked)
+  claim if result is :drying(trade) {
+    any visit in @visits {
+      visit.trade == trade
+        and is_last_visit(self, visit)
+        and visit.day < day <= visit.day + trade.drying_days
+    }
+  }
+
+  // These two are left out of every figure, so no other day may be called either.
+  claim (result == :unbuilt)
+    == (not is_worked and not must_dry(self, day) and not has_begun(self, :concrete, day))
+  claim (result == :done)
+    == (not must_dry(self, day) and (every trade: Trade { has_finished(self, trade, day) }))
+
+  // The two kinds of waste hold even for a trade that has no record here at all.
+  claim every trade: Trade {
+    is_awaited = not is_worked and is_open_to(self, trade, day)
+    (result == :unfinished(trade)) == (is_awaited and has_begun(self, trade, day))
+      and (result == :ready(trade))
+        == (is_awaited and not has_begun(self, trade, day) and trade != :concrete)
+  }
 
   // Required drying is never waste, and nobody is blamed before they could have started.
   claim if must_dry(self, day) { result.blamed() is none }

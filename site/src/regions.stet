@@ -21,7 +21,12 @@ pub data Region { floors: Span, days: Span }
 // One day on one floor.
 pub data Place { floor: Floor, day: Day }
 
-pub fn Region.has(self, place: Place) -> Bool { @floors.has(place.floor) and @days.has(place.day) }
+pub fn Region.has(self, place: Place) -> Bool {
+  claim result
+    == (@floors.first <= place.floor < @floors.end and @days.first <= place.day < @days.end)
+
+  @floors.has(place.floor) and @days.has(place.day)
+}
 
 // The list has each of the region's places that come before this floor and day, and nothing else.
 spec fn lists_once(places: [Place], region: Region, floor: Int, day: Int) -> Bool {

@@ -1,7 +1,7 @@
 // Counts the floor-days and the crew-days in a region of a survey.
 import ./crews { CrewStatus }
-import ./floors
-import ./regions { Region, Span }
+import ./floors { FloorLog }
+import ./regions { Place, Region, Span }
 import ./survey { Survey }
 import ./trades { Trade }
 
@@ -20,8 +20,23 @@ pub fn FloorTally.wasted(self) -> Int { @unfinished + @ready }
 pub fn FloorTally.empty(self) -> Int { @drying + @wasted() }
 pub fn FloorTally.total(self) -> Int { @working + @empty() }
 
+// Each cause has just the places whose records give it.
+pub spec fn counts_floor_days(tally: FloorTally, logs: [FloorLog], places: [Place]) -> Bool {
+  (every it in places { it.floor < logs.size })
+    and tally.working == places.count(it => logs[it.floor].status(it.day) is :working(_))
+    and tally.drying == places.count(it => logs[it.floor].status(it.day) is :drying(_))
+    and tally.unfinished == places.count(it => logs[it.floor].status(it.day) is :unfinished(_))
+    and tally.ready == places.count(it => logs[it.floor].status(it.day) is :ready(_))
+}
+
 pub fn floor_tally(survey: Survey, region: Region) -> FloorTally {
   require is_inside(region, survey)
+  claim counts_floor_days(result, survey.logs, region.places())
+
+  // The waste is just the days that somebody is blamed for, and the empty days add the drying.
+  claim result.wasted() == region.places().count(place => {
+    survey.logs[place.floor].status(place.day).blamed() is not none
+  })
 
   // No day is left out or counted twice.
   claim result.total() == region.places().count(place => {
@@ -52,6 +67,21 @@ pub fn floor_days_blamed(survey: Survey, region: Region, trade: Trade) -> Int {
   })
 
   region.places().count(it => survey.status(it.floor, it.day).blamed() == trade)
+}
+
+pub spec fn days_put_down_to(logs: [FloorLog], places: [Place], trade: Trade) -> Int {
+  require every it in places { it.floor < logs.size }
+
+  places.count(it => logs[it.floor].status(it.day).blamed() == trade)
+}
+
+// The six trades' days add up to all the days that anybody is blamed for.
+pub proof fn blamed_once(logs: [FloorLog], places: [Place]) {
+  require every it in places { it.floor < logs.size }
+  claim Trade.all.sum(trade => days_put_down_to(logs, places, trade))
+    == places.count(it => logs[it.floor].status(it.day).blamed() is not none)
+
+  if places.size > 0 { blamed_once(logs, places[..places.size - 1]) }
 }
 
 pub data CrewTally {
