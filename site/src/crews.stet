@@ -13,11 +13,6 @@ pub type CrewStatus =
   | waiting_to_dry(floor: Floor)
   | finished
 
-// The trade that kept this crew standing, which is none if it only waited for something to dry.
-pub fn CrewStatus.blamed(self) -> Trade? {
-  if self is :blocked(_, holder) { holder } else { none }
-}
-
 // The rules for a crew's day are stated with these, which share nothing with the code below.
 pub spec fn is_at_work(logs: [FloorLog], trade: Trade, day: Day) -> Bool {
   any log in logs {

@@ -27,12 +27,30 @@ pub fn Findings.new(survey: Survey, region: Region) -> Findings {
     })
   }
 
+  // Every crew is listed with its own days, and a trade's crew-days are those that it blocked.
+  claim result.crews.map(crew => crew.trade) == Trade.all
+  claim every crew in result.crews { tallies.counts_crew_days(crew, survey, region) }
+  claim every holdup in result.holdups {
+    holdup.crew_days
+      == Trade.all.sum(behind => tallies.days_blocked(survey, region, behind, holdup.trade))
+  }
+
   crews = Trade.all.map(trade => tallies.crew_tally(survey, region, trade))
   holdups = Trade.all.map(trade => Holdup {
     trade,
     floor_days: tallies.floor_days_blamed(survey, region, trade),
     crew_days: crews.sum(crew => crew.blocked_by[Int(trade)]),
   })
+
+  prove every trade: Trade {
+    crews.sum(crew => crew.blocked_by[Int(trade)])
+      == Trade.all.sum(behind => tallies.days_blocked(survey, region, behind, trade))
+  } by {
+    prove crews.map(crew => crew.blocked_by[Int(trade)])
+      == Trade.all.map(behind => tallies.days_blocked(survey, region, behind, trade))
+    prove crews.sum(crew => crew.blocked_by[Int(trade)])
+      == crews.map(crew => crew.blocked_by[Int(trade)]).sum()
+  }
 
   proof tallies.blamed_once(survey.logs, region.places())
   prove holdups.map(it => it.floor_days)
@@ -47,8 +65,9 @@ pub fn Findings.new(survey: Survey, region: Region) -> Findings {
 pub fn pace_setters(holdups: [Holdup]) -> List<Holdup> {
   claim every holdup in result { holdups.has(holdup) }
   claim every holdup in holdups {
+    lost = holdup.floor_days + holdup.crew_days
     result.has(holdup)
-      == (holdup.days() > 0 and (every other in holdups { other.days() <= holdup.days() }))
+      == (lost > 0 and (every other in holdups { other.floor_days + other.crew_days <= lost }))
   }
 
   holdups.filter(

@@ -29,9 +29,15 @@ pub fn Survey.new(logs: [FloorLog], day_count: Size) -> Survey {
   Survey { logs, day_count, rows, crew_rows }
 }
 
-pub fn Survey.status(self, floor: Floor, day: Day) -> Status { @rows[floor][day] }
+pub fn Survey.status(self, floor: Floor, day: Day) -> Status {
+  claim result == @logs[floor].status(day)
+
+  @rows[floor][day]
+}
 
 pub fn Survey.crew_status(self, trade: Trade, day: Day) -> CrewStatus {
+  claim result == crews.crew_status(@logs, trade, day)
+
   @crew_rows[Int(trade)][day]
 }
 

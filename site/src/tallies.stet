@@ -95,25 +95,54 @@ pub data CrewTally {
 pub fn CrewTally.blocked(self) -> Int { @blocked_by.sum() }
 pub fn CrewTally.total(self) -> Int { @working + @waiting_to_dry + @away + @blocked() }
 
-// A crew's day belongs to the floor that it worked on, waited for or kept waiting.
-fn is_on_floors(status: CrewStatus, floors: Span) -> Bool {
-  match status {
-    :working(floor) | :away(floor) | :blocked(floor, _) | :waiting_to_dry(floor) =>
-      floors.has(floor)
-    :not_started | :finished => false
-  }
-}
-
-pub fn crew_tally(survey: Survey, region: Region, trade: Trade) -> CrewTally {
+// The survey's own claims say that these are what the records give.
+pub spec fn crew_days_in(survey: Survey, region: Region, trade: Trade) -> [CrewStatus] {
   require is_inside(region, survey)
 
+  survey.crew_rows[Int(trade)][region.days.first..region.days.end]
+}
+
+pub spec fn days_blocked(survey: Survey, region: Region, trade: Trade, holder: Trade) -> Int {
+  require is_inside(region, survey)
+
+  crew_days_in(survey, region, trade).count(it => {
+    it is :blocked(floor, blamed)
+      and blamed == holder
+      and region.floors.first <= floor < region.floors.end
+  })
+}
+
+// Each of a crew's figures has just its days of that kind, on the region's floors.
+pub spec fn counts_crew_days(tally: CrewTally, survey: Survey, region: Region) -> Bool {
+  require is_inside(region, survey)
+
+  days = crew_days_in(survey, region, tally.trade)
+  (first, end) = (region.floors.first, region.floors.end)
+  tally.working == days.count(it => it is :working(floor) and first <= floor < end)
+    and tally.away == days.count(it => it is :away(floor) and first <= floor < end)
+    and tally.waiting_to_dry
+      == days.count(it => it is :waiting_to_dry(floor) and first <= floor < end)
+    and tally.blocked_by
+      == Trade.all.map(holder => days_blocked(survey, region, tally.trade, holder))
+}
+
+// A crew's day belongs to the floor that it worked on, waited for or kept waiting.
+pub fn crew_tally(survey: Survey, region: Region, trade: Trade) -> CrewTally {
+  require is_inside(region, survey)
+  claim result.trade == trade and counts_crew_days(result, survey, region)
+
   days = survey.crew_rows[Int(trade)][region.days.first..region.days.end]
-  statuses = days.filter(status => is_on_floors(status, region.floors))
   CrewTally {
     trade,
-    working: statuses.count(status => status is :working(_)),
-    waiting_to_dry: statuses.count(status => status is :waiting_to_dry(_)),
-    away: statuses.count(status => status is :away(_)),
-    blocked_by: Trade.all.map(holder => Int(statuses.count(status => status.blamed() == holder))),
+    working: days.count(it => it is :working(floor) and region.floors.has(floor)),
+    waiting_to_dry: days.count(it => it is :waiting_to_dry(floor) and region.floors.has(floor)),
+    away: days.count(it => it is :away(floor) and region.floors.has(floor)),
+    blocked_by: Trade.all.map(holder => {
+      Int(
+        days.count(
+          it => it is :blocked(floor, blamed) and blamed == holder and region.floors.has(floor)
+        )
+      )
+    }),
   }
 }
