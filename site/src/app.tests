@@ -89,13 +89,15 @@ test "the page fits a phone, even with the last floor's readout open" {
 
 test "the busier sites show the figures that a second way of counting gives" {
   region = Region { floors: Span.between(2, 11), days: Span.between(20, 94) }
-  for site in [1, 2, 4821] {
+  for site in [1, 2, 12, 4821] {
     tab = open_tab("/?site={site}&floors=3-12&weeks=5-19")
-    counts = model.count(sites.numbered(site).plan.records(), region)
+    logs = sites.numbered(site).plan.records()
+    counts = model.count(logs, region)
     expect steps.cause_counts(tab)
       == [counts.working, counts.drying, counts.unfinished, counts.ready].map(n => "{n}")
-    expect tab.texts(css(".holdup .number")).map(text => text.cut(' ').0.to_int())
-      == counts.blamed.map(n => some(n))
+    blocked = model.crew_days_blamed(model.count_crews(logs, region))
+    expect tab.texts(css(".holdup .number"))
+      == List.filled_by(6, trade => "{counts.blamed[trade]} + {blocked[trade]}")
   }
 }
 

@@ -1,4 +1,4 @@
-import test_tabs { css }
+import test_tabs { css, open_tab }
 import ./steps { open_linden_court }
 
 with test_tabs
@@ -44,4 +44,17 @@ test "the daily record follows the cursor" {
   expect tab.is_visible("Off site, with floor 8 waiting")
   tab.type("Day", "40")
   expect tab.is_visible("Waiting for floor 8 to dry")
+}
+
+// Weeks 16 and 17 are days 75 to 84. Floor 4's plaster is drying on day 75, the screeders come back
+// from eight days off site to work there on 76 to 80, and then the screed is drying.
+test "on Plot 12, the screeders answer for keeping the painters off floor 4" {
+  tab = open_tab("/?site=12&floors=4-4&weeks=16-17")
+  expect tab.texts(css(".summary"))[4]
+    == "Worked 0 days, and spent 5 blocked by the screeders and 5 waiting on drying."
+  expect tab.texts(css(".finding h2")) == ["Screed set the pace"]
+  tab.type("Day", "75")
+  expect tab.texts(css(".record span + span"))[3] == "Off site, with floor 6 waiting"
+  tab.type("Day", "76")
+  expect tab.texts(css(".record span + span"))[4] == "Kept off floor 4 by the screeders"
 }

@@ -1,3 +1,5 @@
+import ./model
+import ./plans { CrewPlan, Pace, Plan, Setback }
 import ./sites
 import ./sketches { floor_log }
 
@@ -78,3 +80,49 @@ test "a crew that could have gone to a higher floor is away, and not blocked" {
 }
 
 expect crew_status([], :paint, 3) == :not_started
+
+fn expect_as_modeled(logs: [FloorLog]) {
+  for crew, diary in model.diaries(logs, plans.duration(logs) + 1) {
+    for day, status in diary {
+      trade = Trade.all[crew]
+      expect (trade, day, crew_status(logs, trade, day)) == (trade, day, status)
+    }
+  }
+}
+
+test "the samples, and the plots where days off site were excused, agree with the model" {
+  expect_as_modeled(sites.numbered(each(1, 2, 3, 12, 109, 142)).plan.records())
+}
+
+type Few = Int where 0 <= it <= 4
+type Days = Int where 0 <= it <= 50
+
+// With every crew on site from the first day, they're blocked far more often than on any plot.
+test "a crowded site agrees with the model on every crew's every day" (
+  paces: [Pace; 6],
+  absences: [(Trade, Days, Few); 4],
+  shortages: [(Trade, Few, Days); 4],
+  seed: Int,
+) {
+  var plan = Plan { floor_count: 5, crews: [CrewPlan { start: 0, days_per_floor: 1 }; 6], seed }
+  for crew, pace in paces { plan.crews[crew].days_per_floor = pace }
+  for (trade, from, days) in absences { plan.setbacks.push(:called_away(trade, from, days)) }
+  for (trade, floor, days) in shortages { plan.setbacks.push(:short_of_parts(trade, floor, days)) }
+  expect_as_modeled(plan.records())
+}
+
+test "records that are repeated and out of order give the same answers" {
+  logs = sites.numbered(each(3, 12)).plan.records()
+  jumbled = logs.map(log => FloorLog { visits: log.visits.reversed() + log.visits })
+  for trade in Trade.all {
+    for day in 0..plans.duration(logs) {
+      expect crew_status(jumbled, trade, day) == crew_status(logs, trade, day)
+    }
+  }
+}
+
+test "a record far in the future keeps the floor, and the blame, with its trade" {
+  var logs = [floor_log("C....WP...S"), floor_log(".C....WWWPPPP")]
+  logs[1].visits.push(floors.Visit { day: 1_000_000_000_000, trade: :plaster })
+  expect crew_status(logs, :screed, each(11, 13, 999_999_999_999)) == :blocked(1, :plaster)
+}

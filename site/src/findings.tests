@@ -69,6 +69,10 @@ test "any brush on any site agrees with a second way of counting" (site: u8, cor
 
   expect found.holdups.map(holdup => holdup.floor_days) == expected.blamed
   expect found.crews.sum(crew => crew.working) == expected.working
+
+  expected_crews = model.count_crews(logs, region)
+  expect found.crews == expected_crews
+  expect found.holdups.map(holdup => holdup.crew_days) == model.crew_days_blamed(expected_crews)
 }
 
 test "every day from a crew's first record to its last is counted once" (site: u8) {
