@@ -156,6 +156,8 @@ pub fn crew_status(logs: [FloorLog], trade: Trade, day: Day) -> CrewStatus {
   next = logs.find_where(log => not log.finished_before(trade, day)) else return :finished
   if logs.find_where(log => log.is_turn_of(trade, day)) is some(floor) { return :away(floor) }
 
+  // This shows that no records can reach the panic below.
+  prove logs[next].turn(day) != :done
   match logs[next].turn(day) {
     :open_to(holder) => :blocked(next, source_of_delay(logs, next, holder, day))
     :drying(_) => :waiting_to_dry(next)

@@ -115,5 +115,14 @@ pub fn Plan.records(self) -> List<FloorLog> {
 
 // How many days the records cover, up to and including the last day's work.
 pub fn duration(logs: [FloorLog]) -> Size {
+  claim every log in logs {
+    every visit in log.visits { visit.day < result }
+  }
+
+  claim result == 0
+    or (any log in logs {
+      any visit in log.visits { visit.day == result - 1 }
+    })
+
   logs.flat_map(log => log.visits.map(visit => visit.day + 1)).max() else 0
 }

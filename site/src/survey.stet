@@ -1,6 +1,7 @@
 // The status of every floor and every crew on every day. All that the page shows is read from here.
 import ./crews { CrewStatus, Floor }
 import ./floors { Day, FloorLog, Status }
+import ./regions { Place }
 import ./trades { Trade }
 
 pub type Survey {
@@ -44,11 +45,51 @@ pub fn Survey.crew_status(self, trade: Trade, day: Day) -> CrewStatus {
 // An unbroken run of days on which a floor had one status.
 pub data Spell { floor: Floor, status: Status, first_day: Day, days: Size }
 
+pub spec fn covers(spell: Spell, floor: Int, day: Int) -> Bool {
+  spell.floor == floor and spell.first_day <= day < spell.first_day + spell.days
+}
+
+// Each day of the spell is in the survey, and has the spell's status.
+pub spec fn is_true_to(spell: Spell, rows: [List<Status>]) -> Bool {
+  spell.floor < rows.size
+    and spell.first_day + spell.days <= rows[spell.floor].size
+    and (every day in spell.first_day..spell.first_day + spell.days {
+      rows[spell.floor][day] == spell.status
+    })
+}
+
+// One spell covers each place that comes before this floor and day, and none covers any other.
+spec fn cover_once(spells: [Spell], day_count: Size, floor: Int, day: Int) -> Bool {
+  every place: Place {
+    is_covered =
+      place.day < day_count and (place.floor < floor or (place.floor == floor and place.day < day))
+    spells.count(it => covers(it, place.floor, place.day)) == (if is_covered { 1 } else { 0 })
+  }
+}
+
+// The chart is shaded from these, so each day on each floor has exactly one status here too.
 pub fn Survey.spells(self) -> List<Spell> {
+  claim every place: Place {
+    if place.floor < @logs.size and place.day < @day_count {
+      result.count(it => covers(it, place.floor, place.day)) == 1
+    }
+  }
+
+  claim every spell in result { is_true_to(spell, @rows) }
+
   var spells = List<Spell>()
   for floor, row in @rows {
+    invariant cover_once(spells, @day_count, floor, 0)
+    invariant every spell in spells { is_true_to(spell, @rows) }
+
     var first_day = 0
     for day, status in row {
+      invariant 0 <= first_day <= day
+      invariant every past in first_day..day { row.get(day) == row[past] }
+      invariant day < row.size or first_day == day
+      invariant cover_once(spells, @day_count, floor, first_day)
+      invariant every spell in spells { is_true_to(spell, @rows) }
+
       if row.get(day + 1) == status { continue }
       spells.push(Spell { floor, status, first_day, days: day + 1 - first_day })
       first_day = day + 1

@@ -1,5 +1,5 @@
 // Lists the wasted spells in a region, for the table.
-import ./regions { Region }
+import ./regions { Place, Region }
 import ./survey { Spell }
 
 // Each is cut to the region, so their days add up to its waste. The longest come first.
@@ -12,6 +12,14 @@ pub fn wasted_spells(spells: [Spell], region: Region) -> List<Spell> {
 }
 
 fn wasted_part(spell: Spell, region: Region) -> Spell? {
+  claim if result is some(part) { part.status == spell.status }
+  claim every place: Place {
+    (result is some(part) and survey.covers(part, place.floor, place.day))
+      == (survey.covers(spell, place.floor, place.day)
+        and region.has(place)
+        and spell.status.blamed() is not none)
+  }
+
   if spell.status.blamed() is none or not region.floors.has(spell.floor) { return none }
   first_day = max(spell.first_day, region.days.first)
   end = min(spell.first_day + spell.days, region.days.end)
