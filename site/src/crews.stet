@@ -185,20 +185,9 @@ pub proof fn off_site_is_no_excuse(
     blamed == holder
   }
 
-  prove is_at_work(logs, holder, left)
   prove every between in left + 1..came {
     not is_at_work(logs, holder, between) and not is_waiting(logs, holder, between)
-  } by {
-    prove crew_status(logs, holder, between) is :away(_)
   }
-
-  prove every from: Day {
-    every to: Day {
-      if was_held_back(logs, floor, holder, from, to) { from == left and to == came }
-    }
-  }
-
-  prove range_list(left + 1, came).count(it => is_waiting(logs, holder, it)) == 0
 
   days = floors.work_left(logs[floor], holder, day).size()
   prove if logs[floor].has_visit(holder, day) {
@@ -206,9 +195,6 @@ pub proof fn off_site_is_no_excuse(
   }
 
   prove if days > 0 { not has_excuse(logs, floor, holder, days) }
-  prove every blamed: Trade {
-    if answers_for(logs, floor, holder, day, blamed) { blamed == holder }
-  }
 }
 
 // A crew that's at work on a floor may only be there so late because it had to wait for it. If it
@@ -220,12 +206,7 @@ fn source_of_delay(logs: [FloorLog], floor: Floor, holder: Trade, day: Day) -> T
 
   if not logs[floor].has_visit(holder, day) { return holder }
   days_left = logs[floor].days_left(holder, day)
-  prove days_left > 0
-  for index, trade in reverse Trade.all {
-    invariant every passed: Trade {
-      if index <= Int(passed) <= Int(holder) { has_excuse(logs, floor, passed, days_left) }
-    }
-
+  for trade in reverse Trade.all {
     if holder.comes_before(trade) { continue }
     if days_kept_waiting(logs, floor, trade) < days_left { return trade }
   }

@@ -42,6 +42,7 @@ pub fn Findings.new(survey: Survey, region: Region) -> Findings {
     crew_days: crews.sum(crew => crew.blocked_by[Int(trade)]),
   })
 
+  // Each of these two sums is shown to be right by comparing the list of its terms.
   prove every trade: Trade {
     crews.sum(crew => crew.blocked_by[Int(trade)])
       == Trade.all.sum(behind => tallies.days_blocked(survey, region, behind, trade))

@@ -79,16 +79,11 @@ pub fn Survey.spells(self) -> List<Spell> {
 
   var spells = List<Spell>()
   for floor, row in @rows {
-    invariant cover_once(spells, @day_count, floor, 0)
-    invariant every spell in spells { is_true_to(spell, @rows) }
-
     var first_day = 0
     for day, status in row {
-      invariant 0 <= first_day <= day
       invariant every past in first_day..day { row.get(day) == row[past] }
       invariant day < row.size or first_day == day
       invariant cover_once(spells, @day_count, floor, first_day)
-      invariant every spell in spells { is_true_to(spell, @rows) }
 
       if row.get(day + 1) == status { continue }
       spells.push(Spell { floor, status, first_day, days: day + 1 - first_day })

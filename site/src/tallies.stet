@@ -48,12 +48,26 @@ pub fn floor_tally(survey: Survey, region: Region) -> FloorTally {
     <= region.places().count(place => { not floors.must_dry(survey.logs[place.floor], place.day) })
 
   places = region.places()
-  FloorTally {
+  tally = FloorTally {
     working: places.count(it => survey.status(it.floor, it.day) is :working(_)),
     drying: places.count(it => survey.status(it.floor, it.day) is :drying(_)),
     unfinished: places.count(it => survey.status(it.floor, it.day) is :unfinished(_)),
     ready: places.count(it => survey.status(it.floor, it.day) is :ready(_)),
   }
+
+  // The proof is quicker if the four counts are settled before their sums.
+  prove counts_floor_days(tally, survey.logs, places)
+  proof waste_is_of_two_kinds(survey.logs, places)
+  tally
+}
+
+proof fn waste_is_of_two_kinds(logs: [FloorLog], places: [Place]) {
+  require every it in places { it.floor < logs.size }
+  claim places.count(it => logs[it.floor].status(it.day).blamed() is not none)
+    == places.count(it => logs[it.floor].status(it.day) is :unfinished(_))
+      + places.count(it => logs[it.floor].status(it.day) is :ready(_))
+
+  if places.size > 0 { waste_is_of_two_kinds(logs, places[..places.size - 1]) }
 }
 
 // The days on which floors stood empty on this trade's account.
