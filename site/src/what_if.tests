@@ -1,4 +1,4 @@
-import test_tabs { BrowserTab, css }
+import test_tabs { BrowserTab, css, open_tab }
 import ./steps { brushed, cause_counts, open_linden_court }
 
 with test_tabs
@@ -60,4 +60,14 @@ test "changes don't follow you to another site" {
   tab.type("Paint, days a floor", "9")
   tab.click("Mill Yard")
   expect tab.value("Paint, days a floor") == "4" and tab.count(css(".recorded")) == 0
+}
+
+// Mill Yard's electricians run short of parts on four floors.
+test "a crew that takes one day a floor still meets its shortages" {
+  tab = open_tab("/?site=2")
+  shortages = css(".spell[data-cause=unfinished][data-trade=wiring]")
+  expect tab.count(shortages) == 4
+  tab.click("What if…")
+  tab.type("Wiring, days a floor", "1")
+  expect tab.count(shortages) == 4
 }
