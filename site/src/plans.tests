@@ -59,3 +59,22 @@ test "with no mishaps, one beat wastes nothing" (crews: [CrewPlan; 6]) {
   logs = Plan { floor_count: 3, crews }.on_one_beat().records()
   for day in 0..duration(logs) { expect logs.all(log => log.status(day).blamed() is none) }
 }
+
+test "every mishap shows in the records, whatever the crews' paces and luck" (
+  crews: [CrewPlan; 6],
+  absences: [(Trade, Days, Days); 3],
+  shortages: [(Trade, Few, Days); 3],
+  seed: Int?,
+) {
+  away = absences.map(((trade, from, days)) => Setback.called_away(trade, from, days))
+  short = shortages.map(((trade, floor, days)) => Setback.short_of_parts(trade, floor, days))
+  logs = Plan { floor_count: 6, crews, setbacks: away + short, seed }.records()
+  for (trade, from, days) in absences {
+    expect logs.all(log => log.days_worked(trade).all(day => day < from or day >= from + days))
+  }
+
+  for (trade, floor, days) in shortages {
+    statuses = List.filled_by(duration(logs), day => logs[floor].status(day))
+    expect statuses.count(status => status == :unfinished(trade)) >= days
+  }
+}
