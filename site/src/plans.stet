@@ -45,11 +45,16 @@ pub fn Plan.on_one_beat(self) -> Plan {
 }
 
 // The luck belongs to the floor and the trade, so a replay at another pace meets the same luck.
-fn Plan.days_needed(self, trade: Trade, floor: Floor) -> Int {
-  usual = @crew(trade).days_per_floor
-  seed = @seed else return usual
+fn Plan.luck(self, trade: Trade, floor: Floor) -> Int {
+  seed = @seed else return 0
   var rng = random.stream(seed, floor * Trade.all.size + Int(trade))
-  max(1, usual + [-1, 0, 0, 0, 0, 1][rng.below(6)])
+  [-1, 0, 0, 0, 0, 1][rng.below(6)]
+}
+
+// However quick a crew is, it takes one day to run short of parts and another to come back.
+fn Plan.days_needed(self, trade: Trade, floor: Floor) -> Int {
+  fewest = if @days_without_parts(trade, floor) > 0 { 2 } else { 1 }
+  max(fewest, @crew(trade).days_per_floor + @luck(trade, floor))
 }
 
 fn Plan.is_on_site(self, trade: Trade, day: Day) -> Bool {

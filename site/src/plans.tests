@@ -43,11 +43,15 @@ test "made-up records could have happened" (
   expect Set.of(visits).size == visits.size
   expect visits.all(visit => visit.day >= crews[Int(visit.trade)].start)
 
-  for log in logs {
+  for floor, log in logs {
     for trade in Trade.all {
-      difference =
-        log.visits.count(visit => visit.trade == trade) - crews[Int(trade)].days_per_floor
-      expect difference.abs() <= (if seed is none { 0 } else { 1 })
+      (worked, pace) = (log.days_worked(trade).size, crews[Int(trade)].days_per_floor)
+      is_short = shortages.any(((who, place, days)) => who == trade and place == floor and days > 0)
+      if is_short and pace == 1 {
+        expect worked == 2
+      } else {
+        expect (worked - pace).abs() <= (if seed is none { 0 } else { 1 })
+      }
     }
 
     // Nobody works on a floor before it's their turn.
