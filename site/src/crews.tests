@@ -73,6 +73,13 @@ test "on Plot 12, the plasterers don't answer for the screeders' days off site" 
   }
 }
 
+// The plasterers have just two days' work left on floor 5, but don't do the second until day 81.
+test "on Plot 123, a short wait doesn't excuse a floor that's then left for weeks" {
+  logs = sites.numbered(123).plan.records()
+  expect logs[4].days_worked(:plaster).filter(day => day >= 57) == [57, 81]
+  expect crew_status(logs, :screed, 57) == :blocked(4, :plaster)
+}
+
 test "a crew that could have gone to a higher floor is away, and not blocked" {
   logs = [floor_log("C....WP"), floor_log(".C....W.....WP"), floor_log("..C....W......P")]
   expect crew_status(logs, :plaster, 7) == :blocked(1, :wiring)
@@ -124,5 +131,5 @@ test "records that are repeated and out of order give the same answers" {
 test "a record far in the future keeps the floor, and the blame, with its trade" {
   var logs = [floor_log("C....WP...S"), floor_log(".C....WWWPPPP")]
   logs[1].visits.push(floors.Visit { day: 1_000_000_000_000, trade: :plaster })
-  expect crew_status(logs, :screed, each(11, 13, 999_999_999_999)) == :blocked(1, :plaster)
+  expect crew_status(logs, :screed, each(11, 12, 13, 999_999_999_999)) == :blocked(1, :plaster)
 }
