@@ -142,6 +142,18 @@ pub fn crew_status(logs: [FloorLog], trade: Trade, day: Day) -> CrewStatus {
     }
   }
 
+  // Nobody is charged for another crew's floor if that crew would still have had it without its
+  // wait.
+  claim if result is :blocked(floor, blamed) {
+    every visit in logs[floor].visits {
+      if visit.day >= day
+          and visit.trade != blamed
+          and floors.is_open_to(logs[floor], visit.trade, day) {
+        has_excuse(logs, floor, visit.trade, visit.day - day + 1)
+      }
+    }
+  }
+
   // A crew is only called away when it had a floor to go to, and the lowest of those is named.
   claim if result is :away(floor) {
     floor < logs.size
