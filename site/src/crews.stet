@@ -76,9 +76,24 @@ pub spec fn has_excuse(logs: [FloorLog], floor: Floor, trade: Trade, days: Int) 
   }
 }
 
+// But for `trade`'s wait for this floor, all of `holder`'s work there would have come before `day`.
+pub spec fn is_excused(
+  logs: [FloorLog],
+  floor: Floor,
+  trade: Trade,
+  holder: Trade,
+  day: Day,
+) -> Bool {
+  log = logs.get(floor) else return false
+  every visit in log.visits {
+    if visit.trade == holder and visit.day >= day {
+      has_excuse(logs, floor, trade, visit.day - day + 1)
+    }
+  }
+}
+
 // The floor is `holder`'s, and `blamed` answers for the crews that are kept off it. If the holder
-// is at work there, that's the nearest trade up the line that has no excuse for the work that's
-// left.
+// is at work there, that's the nearest trade up the line that isn't excused.
 pub spec fn answers_for(
   logs: [FloorLog],
   floor: Floor,
@@ -87,15 +102,14 @@ pub spec fn answers_for(
   blamed: Trade,
 ) -> Bool {
   log = logs.get(floor) else return false
-  days = floors.work_left(log, holder, day).size()
   if (any visit in log.visits { visit.trade == holder and visit.day == day })
       and (any trade: Trade {
-        Int(trade) <= Int(holder) and not has_excuse(logs, floor, trade, days)
+        Int(trade) <= Int(holder) and not is_excused(logs, floor, trade, holder, day)
       }) {
     Int(blamed) <= Int(holder)
-      and not has_excuse(logs, floor, blamed, days)
+      and not is_excused(logs, floor, blamed, holder, day)
       and (every trade: Trade {
-        if Int(blamed) < Int(trade) <= Int(holder) { has_excuse(logs, floor, trade, days) }
+        if Int(blamed) < Int(trade) <= Int(holder) { is_excused(logs, floor, trade, holder, day) }
       })
   } else {
     blamed == holder
@@ -201,12 +215,7 @@ pub proof fn off_site_is_no_excuse(
     not is_at_work(logs, holder, between) and not is_waiting(logs, holder, between)
   }
 
-  days = floors.work_left(logs[floor], holder, day).size()
-  prove if logs[floor].has_visit(holder, day) {
-    floors.work_left(logs[floor], holder, day).has(day) and days > 0
-  }
-
-  prove if days > 0 { not has_excuse(logs, floor, holder, days) }
+  prove not has_excuse(logs, floor, holder, 1)
 }
 
 // A crew that's at work on a floor may only be there so late because it had to wait for it. If it
@@ -217,10 +226,10 @@ fn source_of_delay(logs: [FloorLog], floor: Floor, holder: Trade, day: Day) -> T
   claim answers_for(logs, floor, holder, day, result)
 
   if not logs[floor].has_visit(holder, day) { return holder }
-  days_left = logs[floor].days_left(holder, day)
+  last_day = logs[floor].days_worked(holder).max() else panic("the holder has a record here")
   for trade in reverse Trade.all {
     if holder.comes_before(trade) { continue }
-    if days_kept_waiting(logs, floor, trade) < days_left { return trade }
+    if last_day - days_kept_waiting(logs, floor, trade) >= day { return trade }
   }
 
   holder

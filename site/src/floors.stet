@@ -80,34 +80,8 @@ pub spec fn is_open_to(log: FloorLog, trade: Trade, day: Day) -> Bool {
     and not has_finished(log, trade, day)
 }
 
-// The days, from this one on, that the trade works here.
-pub spec fn work_left(log: FloorLog, trade: Trade, day: Day) -> SpecSet<Day> {
-  to_come = log.visits.filter(visit => visit.trade == trade and visit.day >= day)
-  SpecSet.of(to_come.map(visit => visit.day))
-}
-
 pub fn FloorLog.days_worked(self, trade: Trade) -> List<Day> {
   @visits.filter(visit => visit.trade == trade).map(visit => visit.day)
-}
-
-// How many more days the trade works here, counting this one. A repeated record adds nothing.
-pub fn FloorLog.days_left(self, trade: Trade, day: Day) -> Size {
-  claim result == work_left(self, trade, day).size()
-  claim if @has_visit(trade, day) { result > 0 }
-
-  days = Set.of(@days_worked(trade).filter(worked => worked >= day))
-
-  // Two sets with the same members have the same size.
-  spec wanted = work_left(self, trade, day).keys()
-  prove every visit in @visits {
-    if visit.trade == trade and visit.day >= day { days.has(visit.day) }
-  }
-
-  prove every it in wanted { days.has(it) }
-  prove wanted.all_distinct(it => it)
-  proof pigeonhole(days.keys(), it => it, wanted)
-  proof pigeonhole(wanted, it => it, days.keys())
-  days.size
 }
 
 pub fn FloorLog.has_visit(self, trade: Trade, day: Day) -> Bool {

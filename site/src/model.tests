@@ -78,10 +78,10 @@ fn entry(tower: [List<Stay>], written: [List<CrewStatus>], crew: Int, day: Int) 
   if open is some(floor) { return :away(floor) }
 
   holder = tower[next].find_where(it => it.opens <= day < it.end) else return :waiting_to_dry(next)
-  work = tower[next][holder].days
+  stay = tower[next][holder]
   var blamed = holder
-  if work.find(day) is some(done) {
-    while days_waited(written[blamed], tower[next][blamed]) >= work.size - done { blamed -= 1 }
+  if stay.days.has(day) {
+    while days_waited(written[blamed], tower[next][blamed]) >= stay.end - day { blamed -= 1 }
   }
 
   :blocked(next, Trade.all[blamed])
