@@ -1,4 +1,4 @@
-import test_tabs { BrowserTab, css, open_tab }
+import test_tabs { BrowserTab, css, open_tab, wait }
 import ./steps { brushed, cause_counts, open_linden_court }
 
 with test_tabs
@@ -52,6 +52,16 @@ test "a brush and a cursor in weeks that only a replay had come back to the last
   tab.type("Day", "120")
   tab.click("Back to the records")
   expect brushed(tab) == "floors 1–10, week 13" and tab.texts(css(".date")) == ["Fri 29 May"]
+}
+
+test "a link that brushes only floors counts the weeks that a replay adds" {
+  tab = open_linden_court()
+  tab.type("First floor", "8")
+  wait(1s)
+  tab.reload()
+  tab.click("What if…")
+  tab.type("Joinery, days a floor", "9")
+  expect brushed(tab) == "floors 8–10, weeks 1–24"
 }
 
 test "changes don't follow you to another site" {
