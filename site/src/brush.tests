@@ -1,4 +1,4 @@
-import test_tabs { css }
+import test_tabs { BrowserTab, css, open_tab }
 import ./steps { brushed, cause_counts, drag, open_linden_court, point }
 
 with test_tabs
@@ -81,6 +81,40 @@ test "a brush over nothing says so" {
   tab.type("Last week", "2")
   expect tab.is_visible("None of these floors was under way in these weeks.")
   expect tab.texts(css(".cause > small")) == ["0%", "0%", "0%", "0%"]
+}
+
+type Way = sliders | link | plot | margins
+
+// Floors are brushed from 8 to 10, and weeks from the first.
+fn brush_by(way: Way, last_week: Int) -> BrowserTab {
+  tab = open_tab(if way == :link { "/?site=3&floors=8-10&weeks=1-{last_week}" } else { "/?site=3" })
+  last_day = last_week * 5 - 1
+  match way {
+    :sliders => {
+      tab.type("First floor", "8")
+      tab.type("Last week", "1")
+      tab.type("Last week", "{last_week}")
+    }
+    :link => {}
+    :plot => drag(tab, plot, (8, 0), (10, last_day))
+    :margins => {
+      drag(tab, ".week-bars .surface", (5, 0), (5, last_day))
+      drag(tab, ".tower .surface", (8, 30), (10, 30))
+    }
+  }
+
+  tab
+}
+
+// Linden Court takes 13 weeks, or 24 with the slowest joiners.
+test "however it was made, a brush grows with a replay just if it had every week" {
+  set_time_limit(120s)
+  (before, after) = each((12, 12), (13, 24))
+  tab = brush_by(each(Way.all), before)
+  expect brushed(tab) == "floors 8–10, weeks 1–{before}"
+  tab.click("What if…")
+  tab.type("Joinery, days a floor", "9")
+  expect brushed(tab) == "floors 8–10, weeks 1–{after}"
 }
 
 test "another site starts with no brush" {
