@@ -19,17 +19,19 @@ pub live is_dragging = @drag is not none
 pub live region = Region { floors: @floors, days: calendar.days_of(@weeks) }
 pub live found = Findings(job.shown, @region)
 
-pub fn choose(choice: Choice) { (@settled, @drag) = (choice, none) }
+pub fn choose(choice: Choice) {
+  @drag = none
+  @settled = Choice {
+    floors: choices.unless_all(choice.floors, job.floor_count),
+    weeks: choices.unless_all(choice.weeks, job.week_count),
+  }
+}
 
 pub fn clear() { choose(Choice {}) }
 
-pub fn choose_floors(span: regions.Span) {
-  choose(Choice { ..@settled, floors: if span.size() < job.floor_count { span } else { none } })
-}
+pub fn choose_floors(span: regions.Span) { choose(Choice { ..@settled, floors: span }) }
 
-pub fn choose_weeks(span: regions.Span) {
-  choose(Choice { ..@settled, weeks: if span.size() < job.week_count { span } else { none } })
-}
+pub fn choose_weeks(span: regions.Span) { choose(Choice { ..@settled, weeks: span }) }
 
 pub fn click(axes: Axes, place: Place) { choose(@settled.after_click(axes, place)) }
 

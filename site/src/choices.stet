@@ -15,6 +15,14 @@ pub fn fitted(chosen: Span?, count: Size) -> Span {
   Span { first: min(span.first, max(end - 1, 0)), end }
 }
 
+// A span of every floor or week looks like no brush, so it has to be kept as none.
+pub fn unless_all(chosen: Span?, count: Size) -> Span? {
+  claim fitted(result, count) == fitted(chosen, count)
+  claim (result is none) == (fitted(chosen, count) == Span { first: 0, end: count })
+
+  if fitted(chosen, count).size() < count { chosen } else { none }
+}
+
 // What a drag chooses, which depends on the part of the chart where it began.
 pub type Axes = floors | weeks | both
 
