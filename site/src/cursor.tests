@@ -1,4 +1,4 @@
-import test_tabs { BrowserTab, css, wait }
+import test_tabs { BrowserTab, css, open_tab, wait }
 import ./steps { brushed, open_linden_court, point }
 
 with test_tabs
@@ -75,4 +75,13 @@ test "the tower brushes floors and leaves the weeks alone" {
   expect brushed(tab) == "floor 8, weeks 1–9"
   steps.drag(tab, ".tower .surface", (8, 30), (8, 30))
   expect brushed(tab) == "floors 1–10, weeks 1–9"
+}
+
+test "a press on floor 20 can be let go after a lower tower is opened" {
+  tab = open_tab("/?site=2")
+  tab.point_at(css(plot), 20.0, 5.0)
+  tab.pointer_down()
+  tab.press_in("Linden Court", "enter")
+  tab.pointer_up()
+  expect tab.count(css(".storey")) == 10 and tab.count(css(".readout")) == 0
 }
