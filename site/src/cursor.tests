@@ -85,3 +85,23 @@ test "a press on floor 20 can be let go after a lower tower is opened" {
   tab.pointer_up()
   expect tab.count(css(".storey")) == 10 and tab.count(css(".readout")) == 0
 }
+
+// Each press is on the top floor, at a place that the next chart lacks just the floor or the day
+// for.
+test "a press or a drag on any part of the chart outlasts the chart's shrinking" {
+  set_time_limit(120s)
+  surface = css("{each(".plot", ".tower", ".week-bars")} .surface")
+  (across, button, floor_count) =
+    each((0.05, "Linden Court", 10), (0.98, "Back to the records", 20))
+  tab = open_tab("/?site=2")
+  tab.click("What if…")
+  tab.type("Joinery, days a floor", "9")
+  width = tab.bounding_box(surface).width
+  tab.point_at(surface, across * width, 2.0)
+  tab.pointer_down()
+  tab.press_in(button, "enter")
+  if each(false, true) { tab.point_at(surface, width / 2.0, 2.0) }
+  tab.pointer_up()
+  tab.click("Findings")
+  expect tab.count(css(".storey")) == floor_count and steps.cause_counts(tab).size == 4
+}
