@@ -2,6 +2,7 @@
 import ./floors { Day }
 import ./job
 import ./regions { Place }
+import ./tallies
 
 const time_per_day = 120ms
 
@@ -14,8 +15,10 @@ live last_day = job.day_count - 1
 // Until a day is chosen, it's the middle of the job, when there's the most to see.
 pub live resting_day: Day = min(@chosen_day else job.day_count / 2, @last_day)
 
-// A replay can shrink the chart from under a pointer that hasn't moved.
-pub live pointed = if @pointer is some(place) and place.day <= @last_day and not @is_playing {
+live whole_chart = tallies.whole(job.shown)
+
+// A replay or another site can shrink the chart from under a pointer that hasn't moved.
+pub live pointed = if @pointer is some(place) and @whole_chart.has(place) and not @is_playing {
   @pointer
 } else {
   none
