@@ -31,3 +31,11 @@ test "each random site is new, and its link opens the same one" {
   expect tab.texts(css(".headline p")) != first and tab.has_text(css(".headline p"), "Plot ")
   expect cause_counts(open_tab(tab.address())) == cause_counts(tab)
 }
+
+test "the link to a replay's finding opens the same finding" {
+  tab = open_linden_court()
+  tab.click("What if…")
+  tab.type("Joinery, days a floor", "4")
+  wait(1s)
+  expect open_tab(tab.address()).texts(css(".finding h2")) == ["Joinery set the pace"]
+}
