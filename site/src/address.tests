@@ -1,4 +1,4 @@
-import test_tabs { css, open_tab, wait }
+import test_tabs { BrowserTab, css, open_tab, wait }
 import ./steps { brushed, cause_counts, open_linden_court }
 
 with test_tabs
@@ -38,4 +38,35 @@ test "the link to a replay's finding opens the same finding" {
   tab.type("Joinery, days a floor", "4")
   wait(1s)
   expect open_tab(tab.address()).texts(css(".finding h2")) == ["Joinery set the pace"]
+}
+
+fn findings_and_sliders(tab: BrowserTab) -> Text {
+  tab.click("What if…")
+  sliders = tab.texts(css(".crew-sliders, .outcomes"))
+  tab.click("Findings")
+  (sliders + tab.texts(css(".headline, .scope, .verdict, .crew, tbody tr"))).join("\n")
+}
+
+// Each step builds on those before it.
+test "no change to the site, the crews or the brush is lost in a reload" {
+  set_time_limit(120s)
+  tab = open_linden_court()
+  for (control, value) in [
+    ("Paint, days a floor", "9"),
+    ("First week", "20"),
+    ("Concrete, earliest start", "100"),
+    ("Last floor", "6"),
+    ("Put all on one beat", ""),
+    ("Back to the records", ""),
+    ("Random", ""),
+    ("Wiring, days a floor", "1"),
+    ("Mill Yard", ""),
+  ] {
+    tab.click("What if…")
+    if value == "" { tab.click(control) } else { tab.type(control, value) }
+    wait(1s)
+    before = findings_and_sliders(tab)
+    tab.reload()
+    expect (control, findings_and_sliders(tab)) == (control, before)
+  }
 }
