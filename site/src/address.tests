@@ -20,6 +20,7 @@ test "the site and the brush outlast a reload" {
 test "a mangled link opens as much as makes sense" {
   expect brushed(open_tab("/?site=x&floors=9-2&weeks=2-999")) == "floors 1–16, weeks 2–31"
   expect brushed(open_tab("/?site=3&floors=40-50")) == "floor 10, weeks 1–13"
+  expect cause_counts(open_tab("/?site=3&crews=0x9-7x0")) == ["180", "130", "5", "20"]
 }
 
 test "each random site is new, and its link opens the same one" {
@@ -37,6 +38,7 @@ test "the link to a replay's finding opens the same finding" {
   tab.click("What if…")
   tab.type("Joinery, days a floor", "4")
   wait(1s)
+  expect tab.address() == "/?site=3&crews=0x3-7x3-11x3-17x3-25x3-29x4"
   expect open_tab(tab.address()).texts(css(".finding h2")) == ["Joinery set the pace"]
 }
 

@@ -33,6 +33,8 @@ pub fn open(number: Int) { (@site_number, @changed_plan) = (number, none) }
 
 pub fn change_crew(trade: Trade, crew: CrewPlan) { @changed_plan = @plan.with_crew(trade, crew) }
 
+pub fn change_crews(crews: [CrewPlan; 6]) { @changed_plan = Plan { ..@plan, crews } }
+
 pub fn keep_one_beat() { @changed_plan = @plan.on_one_beat() }
 
 pub fn end_replay() { @changed_plan = none }
