@@ -58,6 +58,13 @@ pub spec fn is_true_to(spell: Spell, rows: [List<Status>]) -> Bool {
     })
 }
 
+// The days on either side of the spell, if there are any, have some other status.
+pub spec fn is_whole_run(spell: Spell, rows: [List<Status>]) -> Bool {
+  row = rows.get(spell.floor) else return false
+  row.get(spell.first_day - 1) != spell.status
+    and row.get(spell.first_day + spell.days) != spell.status
+}
+
 // One spell covers each place that comes before this floor and day, and none covers any other.
 spec fn cover_once(spells: [Spell], day_count: Size, floor: Int, day: Int) -> Bool {
   every place: Place {
@@ -77,11 +84,15 @@ pub fn Survey.spells(self) -> List<Spell> {
 
   claim every spell in result { is_true_to(spell, @rows) }
 
+  // A spell runs for as long as its status does, so one long wait is never listed as two.
+  claim every spell in result { is_whole_run(spell, @rows) }
+
   var spells = List<Spell>()
   for floor, row in @rows {
     var first_day = 0
     for day, status in row {
       invariant every past in first_day..day { row.get(day) == row[past] }
+      invariant day == row.size or row.get(first_day - 1) != row[day]
       invariant day < row.size or first_day == day
       invariant cover_once(spells, @day_count, floor, first_day)
 

@@ -1,10 +1,24 @@
 // Lists the wasted spells in a region, for the table.
+import ./floors { Status }
 import ./regions { Place, Region }
 import ./survey { Spell }
+
+pub spec fn times_covered(spells: [Spell], place: Place, status: Status) -> Int {
+  spells.count(it => it.status == status and survey.covers(it, place.floor, place.day))
+}
 
 // Each is cut to the region, so their days add up to its waste. The longest come first.
 pub fn wasted_spells(spells: [Spell], region: Region) -> List<Spell> {
   claim every spell in result { spell.status.blamed() is not none and spell.days > 0 }
+
+  // A place in the region is listed as often as a wasted spell covers it, with that spell's status.
+  claim every place: Place {
+    every status: Status {
+      is_wanted = region.has(place) and status.blamed() is not none
+      times_covered(result, place, status)
+        == (if is_wanted { times_covered(spells, place, status) } else { 0 })
+    }
+  }
 
   var found = spells.filter_map(spell => wasted_part(spell, region))
   found.sort_by(spell => -Int(spell.days))
