@@ -222,6 +222,7 @@ pub proof fn off_site_is_no_excuse(
 // would have been done by now but for that wait, the blame goes up the line to where the delay
 // began.
 fn source_of_delay(logs: [FloorLog], floor: Floor, holder: Trade, day: Day) -> Trade {
+  proved require floor < logs.size
   claim Int(result) <= Int(holder)
   claim answers_for(logs, floor, holder, day, result)
 
@@ -237,7 +238,8 @@ fn source_of_delay(logs: [FloorLog], floor: Floor, holder: Trade, day: Day) -> T
 
 // How long a crew stood with nowhere to go, between its previous work and the day that this floor
 // opened to it. That's 0 if the floor was ready before the crew came.
-fn days_kept_waiting(logs: [FloorLog], floor: Floor, trade: Trade) -> Int {
+fn days_kept_waiting(logs: [FloorLog], floor: Floor, trade: Trade) -> Size {
+  proved require floor < logs.size
   claim every days: Size {
     if days > 0 { (result >= days) == has_excuse(logs, floor, trade, days) }
   }

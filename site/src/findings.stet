@@ -14,6 +14,7 @@ pub data Findings { floors: FloorTally, crews: List<CrewTally>, holdups: List<Ho
 
 pub fn Findings.new(survey: Survey, region: Region) -> Findings {
   require tallies.is_inside(region, survey)
+  claim never panics
   claim tallies.counts_floor_days(result.floors, survey.logs, region.places())
 
   // Every wasted floor-day is charged to one trade, and no other day is.

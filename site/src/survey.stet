@@ -22,6 +22,7 @@ pub type Survey {
   }
 
 pub fn Survey.new(logs: [FloorLog], day_count: Size) -> Survey {
+  claim never panics
   claim result.logs == logs and result.day_count == day_count
 
   rows = logs.map(log => List.filled_by(day_count, day => log.status(day)))
