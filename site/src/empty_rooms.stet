@@ -24,13 +24,15 @@ const columns = [
   data_table.column("cause", "Cause"),
 ]
 
-fn row_for(spell: Spell) -> Wait? {
+fn row_for(spell: Spell) -> Wait {
+  cause = causes.cause_of(spell.status) else panic("a wasted spell has a cause")
+  trade = spell.status.blamed() else panic("a wasted spell is blamed on a trade")
   Wait {
     floor: spell.floor + 1,
     from: spell.first_day,
     days: spell.days,
-    cause: (try causes.cause_of(spell.status)).label,
-    trade: (try spell.status.blamed()).label,
+    cause: cause.label,
+    trade: trade.label,
   }
 }
 
@@ -42,7 +44,7 @@ fn show_on_chart(wait: Wait) {
 
 pub view EmptyRooms() {
   var query = data_table.Query { page_size: 10 }
-  live rows = waits.wasted_spells(job.spells, brush.region).filter_map(spell => row_for(spell))
+  live rows = waits.wasted_spells(job.spells, brush.region).map(spell => row_for(spell))
   live longest = @rows.map(wait => wait.days).max() else 0
   live table = data_table.table(
     @rows,

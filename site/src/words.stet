@@ -74,7 +74,8 @@ fn whereabouts(survey: Survey, trade: Trade, place: Place) -> Text {
   match survey.crew_status(trade, place.day) {
     :working(floor) => "were on floor {floor + 1}"
     :not_started => "hadn't started on site"
-    else => "were off site"
+    :away(_) => "were off site"
+    else => panic("a crew with a floor open to it is neither waiting nor finished")
   }
 }
 
