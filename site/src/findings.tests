@@ -83,3 +83,20 @@ test "every day from a crew's first record to its last is counted once" (site: u
     expect crew.total() == days[days.size - 1] - days[0] + 1
   }
 }
+
+type Day = Int where 0 <= it <= 60
+
+// With no mishap this job loses nothing, so whatever it loses is the absent crew's doing.
+test "when one crew is called away from a job on one beat, no other trade is blamed" (
+  crews: [plans.CrewPlan; 6],
+  absent: Trade,
+  from: Day,
+  days: Day,
+) {
+  plan = plans.Plan { floor_count: 6, crews, setbacks: [:called_away(absent, from, days)] }
+  logs = plan.on_one_beat().records()
+  tower = Survey(logs, plans.duration(logs))
+  for holdup in Findings(tower, tallies.whole(tower)).holdups {
+    expect holdup.trade == absent or holdup.days() == 0
+  }
+}
