@@ -22,7 +22,7 @@ pub view Method() {
     </p>
     <p>
       <b>"Who is blamed. "</b>
-      "A trade answers for a floor only once all the work before it is finished and dry. A delay that's passed down the line goes back to whoever began it. The trade with the most lost days set the pace."
+      "A trade answers for a floor only once all the work before it is finished and dry. An empty floor goes to the trade that it's waiting for. So does a blocked crew, unless that trade is at work there and would have been done but for its own wait. The trade with the most lost days set the pace."
     </p>
   </footer>
 }
