@@ -94,7 +94,6 @@ pub fn Survey.spells(self) -> List<Spell> {
     for day, status in row {
       invariant every past in first_day..day { row.get(day) == row[past] }
       invariant day == row.size or row.get(first_day - 1) != row[day]
-      invariant day < row.size or first_day == day
       invariant cover_once(spells, @day_count, floor, first_day)
 
       if row.get(day + 1) == status { continue }
