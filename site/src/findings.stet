@@ -1,4 +1,4 @@
-// What a region of the survey comes to: where its days went, and which trade set the pace.
+// What a region of the survey comes to: where its days went, and who held others back.
 import ./regions { Region }
 import ./survey { Survey }
 import ./tallies { CrewTally, FloorTally }
@@ -63,8 +63,8 @@ pub fn Findings.new(survey: Survey, region: Region) -> Findings {
   Findings { floors: tallies.floor_tally(survey, region), crews, holdups }
 }
 
-// The trades that lost the most days. There are several in a tie, and none if no day was lost.
-pub fn pace_setters(holdups: [Holdup]) -> List<Holdup> {
+// The trades that most days were lost waiting for: several in a tie, and none if no day was lost.
+pub fn most_waited_for(holdups: [Holdup]) -> List<Holdup> {
   claim every holdup in result { holdups.has(holdup) }
   claim every holdup in holdups {
     lost = holdup.floor_days + holdup.crew_days

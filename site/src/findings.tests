@@ -17,16 +17,16 @@ fn findings_for(floors: Span, days: Span) -> Findings {
 test "the whole sample is counted" {
   found = Findings(sample(), tallies.whole(sample()))
   expect found.floors == FloorTally { working: 8, drying: 12, unfinished: 5, ready: 2 }
-  expect pace_setters(found.holdups) == [Holdup { trade: :wiring, floor_days: 5, crew_days: 7 }]
+  expect most_waited_for(found.holdups) == [Holdup { trade: :wiring, floor_days: 5, crew_days: 7 }]
   expect found.holdups[3] == Holdup { trade: :screed, floor_days: 2, crew_days: 0 }
   expect found.holdups[2] == Holdup { trade: :plaster, floor_days: 0, crew_days: 0 }
   expect found.crews[1].away == 5 and found.crews[1].working == 3
   expect found.crews[2].blocked_by == [0, 6, 0, 0, 0, 0]
 }
 
-test "another floor has another pace setter" {
+test "another floor was held up by another trade" {
   found = findings_for(Span.between(0, 0), Span.of_first(14))
-  expect pace_setters(found.holdups) == [Holdup { trade: :screed, floor_days: 2, crew_days: 0 }]
+  expect most_waited_for(found.holdups) == [Holdup { trade: :screed, floor_days: 2, crew_days: 0 }]
 }
 
 test "both ends of a span of days are counted" {
@@ -34,10 +34,10 @@ test "both ends of a span of days are counted" {
   expect found.floors == FloorTally { working: 0, drying: 2, unfinished: 2, ready: 0 }
 }
 
-test "where floors only dried, nobody set the pace" {
+test "where floors only dried, nobody held anyone up" {
   found = findings_for(Span.of_first(2), Span.between(2, 4))
   expect found.floors.empty() == 6 and found.floors.wasted() == 0
-  expect pace_setters(found.holdups).is_empty()
+  expect most_waited_for(found.holdups).is_empty()
 }
 
 test "an empty region has nothing in it" {
@@ -48,7 +48,7 @@ test "an empty region has nothing in it" {
 test "trades that tie share the blame" {
   paint = Holdup { trade: :paint, floor_days: 4, crew_days: 0 }
   screed = Holdup { trade: :screed, floor_days: 1, crew_days: 3 }
-  expect pace_setters([screed, Holdup { ..paint, floor_days: 3 }, paint]) == [screed, paint]
+  expect most_waited_for([screed, Holdup { ..paint, floor_days: 3 }, paint]) == [screed, paint]
 }
 
 test "any brush on any site agrees with a second way of counting" (site: u8, corners: [u8; 4]) {

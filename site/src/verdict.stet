@@ -7,7 +7,7 @@ import ./tallies { FloorTally }
 import ./words
 
 pub view Verdict() {
-  live setters = findings.pace_setters(brush.found.holdups)
+  live setters = findings.most_waited_for(brush.found.holdups)
 
   <div class="verdict">
     <div class="finding" role="status">
