@@ -2,7 +2,7 @@
 // the survey, and only suits records in which the trades kept their order.
 import ./crews { CrewStatus }
 import ./floors { FloorLog }
-import ./regions { Region }
+import ./regions { Region, Span }
 import ./tallies { CrewTally }
 import ./trades { Trade }
 
@@ -122,4 +122,14 @@ pub fn count_crews(logs: [FloorLog], region: Region) -> List<CrewTally> {
 // The crew-days that each trade answers for, in order.
 pub fn crew_days_blamed(counted: [CrewTally]) -> List<Int> {
   List.filled_by(6, blamed => counted.sum(crew => crew.blocked_by[blamed]))
+}
+
+// Each pace setter, with its days at work and off site.
+pub fn pace_setters(logs: [FloorLog], floors: Span) -> List<(Trade, Int, Int)> {
+  end = logs.flat_map(log => log.visits.map(visit => visit.day + 1)).max() else 0
+  var counted = count_crews(logs, Region { floors, days: Span { first: 0, end } })
+  counted.sort_by(crew => -(crew.working + crew.away))
+  most = counted[0].working + counted[0].away
+  counted.retain(crew => crew.working + crew.away == most)
+  if counted.size == 6 { [] } else { counted.map(crew => (crew.trade, crew.working, crew.away)) }
 }

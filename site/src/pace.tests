@@ -1,0 +1,55 @@
+import ./model
+import ./plans { CrewPlan, Plan }
+import ./sites
+import ./sketches { floor_log }
+
+fn standings_for(plan: Plan, floors: Span) -> Standings {
+  logs = plan.records()
+  Standings(Survey(logs, plans.duration(logs)), floors)
+}
+
+// The electricians leave the second floor for five days, and the plasterers are stuck behind them
+// for six. The plasterers' eight days on site are as many as the electricians', but two are their
+// own.
+test "days off site are a crew's own, and days blocked aren't" {
+  tower = Survey([floor_log("C....WP.....S"), floor_log(".C....W.....WP")], 14)
+  found = Standings(tower, Span.of_first(2))
+  expect found.setters == [OwnDays { trade: :wiring, working: 3, away: 5 }]
+  expect found.next.map(crew => (crew.trade, crew.total())) == [(:concrete, 2), (:plaster, 2)]
+}
+
+test "five trades can tie for the pace, but six can't" {
+  even = Plan { floor_count: 3, crews: [CrewPlan { start: 0, days_per_floor: 2 }; 6] }
+  found = standings_for(even, Span.of_first(3))
+  expect found.setters.is_empty() and found.next.map(crew => crew.total()) == List.filled(6, 6)
+
+  quick_paint = even.with_crew(:paint, CrewPlan { start: 0, days_per_floor: 1 })
+  expect standings_for(quick_paint, Span.of_first(3)).setters.map(crew => crew.trade)
+    == [:concrete, :wiring, :plaster, :screed, :joinery]
+}
+
+test "with no records, no trade is slower than the rest" {
+  expect Standings(Survey([], 0), Span.of_first(0)).setters.is_empty()
+}
+
+// However late the crews start, and however long that keeps the others waiting.
+test "with no mishaps, the pace is set by those that take the most days a floor" (
+  crews: [CrewPlan; 6],
+) {
+  plan = Plan { floor_count: 4, crews }
+  most = crews.map(crew => crew.days_per_floor).max()
+  expected = Trade.all.filter(trade => plan.crew(trade).days_per_floor == most)
+  expect standings_for(plan, Span.of_first(4)).setters.map(crew => crew.trade)
+    == if expected.size == 6 { [] } else { expected }
+}
+
+test "any floors of any replay agree with a second way of counting" (
+  site: u8,
+  crews: [CrewPlan; 6],
+  ends: [u8; 2],
+) {
+  plan = Plan { ..sites.numbered(site).plan, crews }
+  floors = Span.between(Int(ends[0]) % plan.floor_count, Int(ends[1]) % plan.floor_count)
+  expect standings_for(plan, floors).setters.map(crew => (crew.trade, crew.working, crew.away))
+    == model.pace_setters(plan.records(), floors)
+}
