@@ -39,7 +39,7 @@ test "the link to a replay's finding opens the same finding" {
   tab.type("Joinery, days a floor", "4")
   wait(1s)
   expect tab.address() == "/?site=3&crews=0x3-7x3-11x3-17x3-25x3-29x4"
-  expect open_tab(tab.address()).texts(css(".finding h2")) == ["Joinery set the pace"]
+  expect open_tab(tab.address()).texts(css(".pace h2")) == ["Joinery set the pace"]
 }
 
 fn findings_and_sliders(tab: BrowserTab) -> Text {

@@ -33,7 +33,8 @@ test "the findings for a whole site are those worked out by hand" {
   tab = open_linden_court()
   expect tab.texts(css(".cause b")) == ["180", "130", "5", "20"]
   expect tab.texts(css(".cause > small")) == ["54%", "39%", "1%", "6%"]
-  expect tab.texts(css(".finding h2")) == ["Plaster set the pace"]
+  expect tab.texts(css(".finding h2"))
+    == ["Plaster set the pace", "Most days were lost waiting for Plaster"]
   expect tab.texts(css(".holdup")) == [
     "Concrete 0 + 0", "Wiring 0 + 0", "Plaster 25 + 5", "Screed 0 + 0", "Paint 0 + 0",
     "Joinery 0 + 0",
@@ -48,6 +49,7 @@ test "the bars and the sentence say what the figures do" {
   tab.set_reduced_motion(true)
   tab.visit("/?site=3")
   expect tab.texts(css(".finding p")) == [
+    "The plasterers spent 30 days at work and 5 off site. Concrete, Wiring, Screed, Paint and Joinery are next, with 30 days each.",
     "Floors stood empty for 25 floor-days waiting for the plasterers, and the trades behind them lost 5 crew-days.",
   ]
   expect steps.bar_parts(tab, ".holdup[data-trade=plaster] .bar", 30) == "25 5"
@@ -101,11 +103,13 @@ test "the busier sites show the figures that a second way of counting gives" {
   }
 }
 
-test "the pace setter changes with the weeks that are brushed" {
+test "brushing weeks changes who held others back, but not who set the pace" {
   tab = open_tab("/")
-  expect tab.texts(css(".finding h2")) == ["Plaster set the pace"]
+  expect tab.texts(css(".finding h2"))
+    == ["Plaster set the pace", "Most days were lost waiting for Plaster"]
   tab.type("Last week", "10")
-  expect tab.texts(css(".finding h2")) == ["Wiring set the pace"]
+  expect tab.texts(css(".finding h2"))
+    == ["Plaster set the pace", "Most days were lost waiting for Wiring"]
 }
 
 test "aimless use breaks nothing" {

@@ -3,6 +3,7 @@ import ./calendar
 import ./choices { Axes, Choice, Drag }
 import ./findings { Findings }
 import ./job
+import ./pace { Standings }
 import ./regions { Place, Region }
 
 var settled = Choice {}
@@ -18,6 +19,7 @@ pub live is_whole = @floors.size() == job.floor_count and @weeks.size() == job.w
 pub live is_dragging = @drag is not none
 pub live region = Region { floors: @floors, days: calendar.days_of(@weeks) }
 pub live found = Findings(job.shown, @region)
+pub live standings = Standings(job.shown, @floors)
 
 pub fn choose(choice: Choice) {
   @drag = none

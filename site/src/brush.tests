@@ -63,7 +63,7 @@ test "the sliders brush too, and nobody is blamed where floors only dried" {
   tab.type("Last floor", "1")
   tab.type("Last week", "2")
   expect cause_counts(tab) == ["6", "4", "0", "0"]
-  expect tab.texts(css(".finding h2")) == ["Nobody held anyone up"]
+  expect tab.texts(css(".held-back h2")) == ["Nobody held anyone up"]
   expect tab.is_visible("Every day here was spent working or drying.")
   tab.click("Clear brush")
   expect cause_counts(tab) == ["180", "130", "5", "20"] and tab.value("Last floor") == "10"

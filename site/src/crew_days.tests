@@ -52,7 +52,7 @@ test "on Plot 12, the screeders answer for keeping the painters off floor 4" {
   tab = open_tab("/?site=12&floors=4-4&weeks=16-17")
   expect tab.texts(css(".summary"))[4]
     == "Worked 0 days, and spent 5 blocked by the screeders and 5 waiting on drying."
-  expect tab.texts(css(".finding h2")) == ["Screed set the pace"]
+  expect tab.texts(css(".held-back h2")) == ["Most days were lost waiting for Screed"]
   tab.type("Day", "75")
   expect tab.texts(css(".record span + span"))[3] == "Off site, with floor 6 waiting"
   tab.type("Day", "76")

@@ -1,6 +1,6 @@
 .method {
   display: grid;
-  grid-template-columns: repeat(auto-fit, minmax(15rem, 1fr));
+  grid-template-columns: repeat(auto-fit, minmax(min(22rem, 100%), 1fr));
   gap: 1rem 2rem;
   padding: 0.5rem 1rem;
   color: var(--muted-foreground);

@@ -14,7 +14,7 @@ pub view Method() {
     </p>
     <p>
       <b>"One status a day. "</b>
-      "A floor-day is one floor for one working day, from the floor's first concrete to its last joinery. A crew's days run from its first record to its last. Weekends aren't counted, even for drying."
+      "A floor-day is one floor for one working day, from the floor's first concrete to its last joinery. A crew's days run from its first record until it has finished every floor. Weekends aren't counted, and nothing dries over one."
     </p>
     <p>
       <b>"Drying isn't waste. "</b>
@@ -22,7 +22,15 @@ pub view Method() {
     </p>
     <p>
       <b>"Who is blamed. "</b>
-      "A trade answers for a floor only once all the work before it is finished and dry. An empty floor goes to the trade that it's waiting for. So does a blocked crew, unless that trade is at work there and would have been done but for its own wait. The trade with the most lost days set the pace."
+      "A trade answers for a floor only once all the work before it is finished and dry. An empty floor goes to the trade that it's waiting for, whoever began the queue, and even if that crew hasn't started."
+    </p>
+    <p>
+      <b>"Who is excused. "</b>
+      "A blocked crew's day goes to the trade that has the floor, unless that trade is at work there and would have been done but for its own wait. It's excused only for the days that it waited, blocked or for drying. Days called away count against it."
+    </p>
+    <p>
+      <b>"Two findings. "</b>
+      "The pace setter has the most days at work or off site on the brushed floors, over all weeks. Days blocked, waiting on drying or before its first record never count. Days lost waiting for a trade are its empty floor-days plus its blocked crew-days, and follow the brushed weeks too."
     </p>
   </footer>
 }

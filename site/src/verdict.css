@@ -1,12 +1,14 @@
-.verdict { display: grid; gap: clamp(0.9rem, 18vh - 8rem, 2rem); font-size: 0.85rem }
+.verdict { display: grid; gap: 0.8rem; font-size: 0.85rem }
 
-/* It keeps its height, so that the bars below don't jump about during a drag. */
-.finding { min-height: 6.7rem }
+/* Each keeps its height, so that the bars below don't jump about during a drag. */
+.pace { min-height: 6.7rem }
+.held-back { min-height: 6.2rem }
 .finding h2 { margin: 0 0 0.2rem; color: var(--trade, inherit); font-size: 1.45rem; line-height: 1.2 }
+.held-back h2 { font-size: 0.95rem }
 .finding p { margin: 0; line-height: 1.4 }
 
 .holdups, .causes { display: grid; gap: 0.3rem }
-.holdups { gap: clamp(0px, 5vh - 2.5rem, 0.4rem) }
+.holdups { gap: 0 }
 .holdups .key { margin-top: 0.2rem }
 
 .holdup {

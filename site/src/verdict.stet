@@ -1,4 +1,5 @@
-// The panel beside the chart, which names the pace setter and the causes of the empty days.
+// The panel beside the chart, which says who set the pace, who held others back, and why floors
+// stood empty.
 import ./brush
 import ./causes { Cause }
 import ./findings { Holdup }
@@ -7,23 +8,40 @@ import ./tallies { FloorTally }
 import ./words
 
 pub view Verdict() {
-  live setters = findings.most_waited_for(brush.found.holdups)
-
   <div class="verdict">
-    <div class="finding" role="status">
-      <h3>{words.region_name(brush.floors, brush.weeks)}</h3>
-      <h2 data-trade={if @setters.size == 1 { @setters[0].trade.name }}>
-        {words.verdict(@setters)}
-      </h2>
-      for holdup in @setters key holdup.trade { <p>{words.evidence(holdup)}</p> }
-      if brush.found.floors.total() == 0 {
-        <p>"None of these floors was under way in these weeks."</p>
-      } else if @setters.is_empty() {
-        <p>"Every day here was spent working or drying."</p>
-      }
-    </div>
+    <WhoSetThePace/>
+    <WhoHeldOthersBack/>
     <Holdups holdups={brush.found.holdups}/>
     <Causes tally={brush.found.floors}/>
+  </div>
+}
+
+view WhoSetThePace() {
+  live setters = brush.standings.setters
+
+  <div class="finding pace" role="status">
+    <h3>"{words.span_name("floor", brush.floors)}, all weeks"</h3>
+    <h2 data-trade={if @setters.size == 1 { @setters[0].trade.name }}>
+      {words.pace_verdict(@setters)}
+    </h2>
+    <p>{words.pace_evidence(brush.standings)}</p>
+  </div>
+}
+
+view WhoHeldOthersBack() {
+  live waited_for = findings.most_waited_for(brush.found.holdups)
+
+  <div class="finding held-back" role="status">
+    <h3>{words.region_name(brush.floors, brush.weeks)}</h3>
+    <h2 data-trade={if @waited_for.size == 1 { @waited_for[0].trade.name }}>
+      {words.holdup_verdict(@waited_for)}
+    </h2>
+    for holdup in @waited_for key holdup.trade { <p>{words.evidence(holdup)}</p> }
+    if brush.found.floors.total() == 0 {
+      <p>"None of these floors was under way in these weeks."</p>
+    } else if @waited_for.is_empty() {
+      <p>"Every day here was spent working or drying."</p>
+    }
   </div>
 }
 

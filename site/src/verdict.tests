@@ -1,4 +1,4 @@
-import test_tabs { css, open_tab }
+import test_tabs { BrowserTab, css, open_tab }
 import ./links
 import ./plans { CrewPlan }
 import ./sites
@@ -6,10 +6,30 @@ import ./trades { Trade }
 
 with test_tabs
 
-test "concrete at nine days a floor sets the pace" {
-  link =
-    each("?site=2&crews=0x9-10x4-20x4-30x3-45x4-55x4", "?site=1&crews=0x9-10x4-20x7-60x2-72x4-90x4")
-  expect open_tab("/{link}").texts(css(".finding h2"))[0] == "Concrete set the pace"
+fn pace(tab: BrowserTab) -> List<Text> { tab.texts(css(".pace > *")) }
+
+// The floors and weeks, the verdict, and the figures on one trade's bar.
+fn held_back(tab: BrowserTab, trade: Trade) -> List<Text> {
+  tab.texts(css(".held-back :is(h3, h2), .holdup[data-trade={trade.name}] .number"))
+}
+
+test "Mill Yard's concrete at nine days a floor sets the pace, though Wiring holds others back" {
+  tab = open_tab("/?site=2&crews=0x9-10x4-20x4-30x3-45x4-55x4")
+  expect pace(tab) == [
+    "floors 1–20, all weeks",
+    "Concrete set the pace",
+    "The concreters spent 178 days at work and none off site. Wiring is next, with 79 days at work and 44 off site.",
+  ]
+  expect held_back(tab, :wiring)[1..] == ["Most days were lost waiting for Wiring", "89 + 164"]
+}
+
+test "Harbor Point's concrete at nine days a floor sets the pace, though Joinery holds others back" {
+  tab = open_tab("/?site=1&crews=0x9-10x4-20x7-60x2-72x4-90x4")
+  expect pace(tab)[1..] == [
+    "Concrete set the pace",
+    "The concreters spent 145 days at work and none off site. Plaster is next, with 110 days at work and none off site.",
+  ]
+  expect held_back(tab, :joinery)[1..] == ["Most days were lost waiting for Joinery", "115 + 0"]
 }
 
 // No sample's crew needs more than seven days a floor, or is off site long enough to make that up.
@@ -19,5 +39,44 @@ test "whichever crew is made much slower than the rest sets the pace" {
   plan = sites.numbered(site).plan
   replay = plan.with_crew(slowed, CrewPlan { ..plan.crew(slowed), days_per_floor: 9 })
   tab = open_tab("/?site={site}&crews={links.write_crews(replay.crews)}")
-  expect tab.texts(css(".finding h2"))[0] == "{slowed.label} set the pace"
+  expect pace(tab)[1] == "{slowed.label} set the pace"
+}
+
+test "with no brush, each sample gives the same trade for both findings" {
+  (site, trade, spent) = each(
+    (1, "Plaster", "The plasterers spent 110 days at work and none off site."),
+    (2, "Paint", "The painters spent 80 days at work and 20 off site."),
+    (3, "Plaster", "The plasterers spent 30 days at work and 5 off site."),
+  )
+  tab = open_tab("/?site={site}")
+  expect tab.texts(css(".finding h2"))
+    == ["{trade} set the pace", "Most days were lost waiting for {trade}"]
+  expect pace(tab)[2].starts_with(spent)
+}
+
+test "each finding says which floors and weeks it speaks of" {
+  tab = open_tab("/?site=2&floors=3-8&weeks=6-14")
+  in_some_weeks = pace(tab)
+  expect in_some_weeks[..2] == ["floors 3–8, all weeks", "Paint set the pace"]
+  expect in_some_weeks[2].starts_with("The painters spent 25 days at work and 20 off site.")
+  expect held_back(tab, :wiring)
+    == ["floors 3–8, weeks 6–14", "Most days were lost waiting for Wiring", "84 + 6"]
+
+  tab.visit("/?site=2&floors=3-8")
+  expect pace(tab) == in_some_weeks
+  expect held_back(tab, :wiring)
+    == ["floors 3–8, weeks 1–30", "Most days were lost waiting for Wiring", "117 + 6"]
+}
+
+test "below Linden Court's hitch, no trade was slower than the rest" {
+  tab = open_tab("/?site=3&floors=1-5")
+  expect pace(tab)[1..]
+    == ["No trade was slower than the rest", "Every crew spent 15 days at work or off site."]
+  expect held_back(tab, :plaster)[1..] == ["Most days were lost waiting for Plaster", "5 + 0"]
+}
+
+test "two slow crews tie, however late the first one starts" {
+  tab = open_tab("/?site=2&crews=100x9-10x4-20x4-30x3-45x4-55x9")
+  expect pace(tab)[1] == "Concrete and Joinery tied for setting the pace"
+  expect pace(tab)[2].starts_with("Each spent 178 days at work and none off site.")
 }

@@ -21,7 +21,8 @@ test "a slower crew is replayed, and compared with the records" {
   expect brushed(tab) == "floors 1–10, weeks 1–14"
 
   tab.click("Findings")
-  expect tab.texts(css(".finding h2")) == ["Joinery set the pace"]
+  expect tab.texts(css(".finding h2"))
+    == ["Joinery set the pace", "Most days were lost waiting for Joinery"]
   expect tab.texts(css(".holdup .number"))[2..] == ["25 + 2", "0 + 0", "0 + 0", "30 + 0"]
   tab.click("Back to the records")
   expect cause_counts(tab) == ["180", "130", "5", "20"] and tab.is_visible("Daily record")

@@ -1,6 +1,7 @@
 // The page's sentences and figures.
 import ./crews { CrewStatus }
 import ./findings { Holdup }
+import ./pace { OwnDays, Standings }
 import ./regions { Place, Span }
 import ./survey { Survey }
 import ./tallies { CrewTally }
@@ -39,13 +40,41 @@ pub fn region_name(floors: Span, weeks: Span) -> Text {
   "{span_name("floor", floors)}, {span_name("week", weeks)}"
 }
 
-pub fn verdict(setters: [Holdup]) -> Text {
-  names = listed(setters.map(holdup => "{holdup.trade.label}"))
+fn trade_names(named: [Trade]) -> Text { listed(named.map(trade => "{trade.label}")) }
+
+pub fn pace_verdict(setters: [OwnDays]) -> Text {
+  names = trade_names(setters.map(crew => crew.trade))
   match setters.size {
-    0 => "Nobody held anyone up"
+    0 => "No trade was slower than the rest"
     1 => "{names} set the pace"
     else => "{names} tied for setting the pace"
   }
+}
+
+pub fn pace_evidence(standings: Standings) -> Text {
+  (setters, next) = (standings.setters, standings.next)
+  if setters.is_empty() {
+    return "Every crew spent {days(next[0].total())} at work or off site."
+  }
+
+  spent = if setters.size > 1 and setters.all(crew => crew.away == setters[0].away) {
+    "Each spent {own_days(setters[0])}."
+  } else {
+    setters.map(crew => "The {crew.trade.crew} spent {own_days(crew)}.").join(" ")
+  }
+
+  names = trade_names(next.map(crew => crew.trade))
+  if next.size == 1 { return "{spent} {names} is next, with {own_days(next[0])}." }
+  "{spent} {names} are next, with {days(next[0].total())} each."
+}
+
+fn own_days(crew: OwnDays) -> Text {
+  "{days(crew.working)} at work and {if crew.away == 0 { "none" } else { "{crew.away}" }} off site"
+}
+
+pub fn holdup_verdict(waited_for: [Holdup]) -> Text {
+  if waited_for.is_empty() { return "Nobody held anyone up" }
+  "Most days were lost waiting for {trade_names(waited_for.map(holdup => holdup.trade))}"
 }
 
 pub fn evidence(holdup: Holdup) -> Text {
