@@ -64,15 +64,44 @@ pub fn Standings.new(survey: Survey, floors: Span) -> Standings {
       and crew.away == days_off_site(survey, floors, crew.trade)
   }
 
+  // Those that are said to come next didn't set the pace, and no other that didn't is slower.
   claim result.next.size > 0
+  claim every crew in result.next {
+    not result.setters.any(it => it.trade == crew.trade)
+      and (every other: Trade {
+        result.setters.any(it => it.trade == other)
+          or days_owned(survey, floors, other) <= days_owned(survey, floors, crew.trade)
+      })
+  }
 
   everyone = Trade.all.map(trade => own_days(survey, floors, trade))
+  prove every trade: Trade {
+    crew = everyone[Int(trade)]
+    crew.trade == trade
+      and crew.working == days_at_work(survey, floors, trade)
+      and crew.away == days_off_site(survey, floors, trade)
+  }
+
   leaders = slowest(everyone)
   rest = everyone.filter(crew => not leaders.has(crew))
   if rest.is_empty() { return Standings { setters: [], next: everyone } }
+
+  prove every crew in leaders {
+    days_owned(survey, floors, rest[0].trade) < days_owned(survey, floors, crew.trade)
+  }
+
   Standings { setters: leaders, next: slowest(rest) }
 }
 
 fn slowest(among: [OwnDays]) -> List<OwnDays> {
-  among.filter(crew => among.all(other => other.total() <= crew.total()))
+  claim every crew in result { among.has(crew) }
+  claim every crew in among {
+    result.has(crew)
+      == (every other in among { other.working + other.away <= crew.working + crew.away })
+  }
+
+  claim result.is_empty() == among.is_empty()
+
+  most = among.map(crew => crew.total()).max()
+  among.filter(crew => crew.total() == most)
 }
