@@ -29,3 +29,12 @@ test "a brush that leaves fewer pages still shows its rows" {
   tab.type("Last floor", "1")
   expect tab.texts(css("tbody button")) == List.filled(5, "Floor 1")
 }
+
+test "another site's table opens on its longest spells" {
+  (site, rows) = each(("Mill Yard", "1–10 of 82"), ("Linden Court", "1–10 of 11"))
+  tab = open_tab("/")
+  tab.click("Page 5")
+  expect tab.is_visible("41–50 of 71")
+  tab.click(site)
+  expect tab.is_visible(rows)
+}
