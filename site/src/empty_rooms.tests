@@ -1,4 +1,4 @@
-import test_tabs { css, open_tab }
+import test_tabs { BrowserTab, css, open_tab, wait }
 import ./steps { open_linden_court }
 
 with test_tabs
@@ -37,4 +37,46 @@ test "another site's table opens on its longest spells" {
   expect tab.is_visible("41–50 of 71")
   tab.click(site)
   expect tab.is_visible(rows)
+}
+
+// The table lists Mill Yard's floors 2 to 20 by floor, with slow joiners, and is on its second
+// page.
+fn open_second_page() -> BrowserTab {
+  tab = open_tab("/?site=2&crews=0x3-10x4-20x4-30x3-45x4-55x5&floors=2-20")
+  tab.click("What if…")
+  tab.click("Floor")
+  tab.click("Next page")
+  tab
+}
+
+fn page_number(tab: BrowserTab) -> List<Text> { tab.texts(css("[aria-current=page]")) }
+
+// Each leaves several pages, so the table could have stayed where it was.
+test "any change to the site, the replay or the brush goes back to the first page, in the same order" {
+  set_time_limit(120s)
+  (control, value) = each(
+    ("Harbor Point", ""),
+    ("Random", ""),
+    ("Wiring, days a floor", "3"),
+    ("Paint, earliest start", "46"),
+    ("Back to the records", ""),
+    ("Last floor", "19"),
+    ("First week", "2"),
+    ("Clear brush", ""),
+  )
+  tab = open_second_page()
+  if value == "" { tab.click(control) } else { tab.type(control, value) }
+  expect page_number(tab) == ["1"] and tab.is_enabled("Next page")
+  expect tab.texts(css("th[aria-sort=ascending]")) == ["Floor"]
+}
+
+test "the table keeps its page while its rows stay the same" {
+  tab = open_second_page()
+  tab.type("Day", "40")
+  tab.click(css("tbody tr:first-child button"))
+  tab.click("Findings")
+  tab.click(css(".holdup[data-trade=paint]"))
+  tab.click("Mill Yard")
+  wait(1s)
+  expect page_number(tab) == ["2"]
 }
