@@ -54,6 +54,12 @@ pub view EmptyRooms() {
     on.query: @query = value,
   )
 
+  task return_to_first_page {
+    restart on job.site_number, job.plan, brush.region
+
+    @query = @query.with_page(1)
+  }
+
   <header><h2>"Where rooms stood empty"</h2></header>
   <p class="muted">
     "Every wasted spell on {words.region_name(brush.floors, brush.weeks)}. Drying isn't waste, so it isn't listed."
