@@ -82,3 +82,13 @@ test "a crew that takes one day a floor still meets its shortages" {
   tab.type("Wiring, days a floor", "1")
   expect tab.count(shortages) == 4
 }
+
+test "a replay that ends in another year says so" {
+  tab = open_tab("/?site=2&crews=100x9-10x4-20x4-30x3-45x4-55x9")
+  tab.click("What if…")
+  expect outcomes(tab).starts_with("Mon 7 Jun 2027 | ")
+  expect tab.texts(css("tbody td:nth-child(2)"))[..2] == ["Wed 20 Jan 2027", "Thu 22 Oct"]
+  tab.type("Day", "219")
+  expect tab.texts(css(".date")) == ["Fri 1 Jan 2027"]
+    and tab.is_visible("Fri 1 Jan 2027, in week 44.")
+}
