@@ -20,7 +20,11 @@ pub fn days_of(weeks: Span) -> Span {
   Span { first: weeks.first * days_in_week, end: weeks.end * days_in_week }
 }
 
-pub fn day_name(day: Day) -> Text { zone.format("%a %-d %b", date(day).start_of_day()) }
+// A replay can last over a year, so a date after the first year says which it's in.
+pub fn day_name(day: Day) -> Text {
+  name = zone.format("%a %-d %b", date(day).start_of_day())
+  if date(day).year > first_monday.year { "{name} {date(day).year}" } else { name }
+}
 
 expect day_name(0) == "Mon 2 Mar" and day_name(4) == "Fri 6 Mar" and day_name(5) == "Mon 9 Mar"
 expect day_name(22) == "Wed 1 Apr"

@@ -8,7 +8,7 @@
   grid-template:
     "tower    plot  floors" clamp(20rem, 100vh - 26rem, 29rem)
     "captions weeks .     " 4.5rem
-    "play     days  date  " auto
+    "play     days  date  " 1.75rem
     / 7.5rem minmax(0, 1fr) 5.5rem;
   column-gap: 0.75rem;
 
@@ -24,7 +24,7 @@
     grid-template:
       "tower    plot " 21rem
       "captions weeks" 4rem
-      "date     days " auto
+      "date     days " 2rem
       "play     .    " auto
       / 5.4rem minmax(0, 1fr);
     column-gap: 0.4rem;

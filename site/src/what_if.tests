@@ -92,3 +92,16 @@ test "a replay that ends in another year says so" {
   expect tab.texts(css(".date")) == ["Fri 1 Jan 2027"]
     and tab.is_visible("Fri 1 Jan 2027, in week 44.")
 }
+
+test "a date with a year fits its place, and doesn't move the slider" {
+  tab = open_tab("/?site=2&crews=100x9-10x4-20x4-30x3-45x4-55x9")
+  tab.resize(each(1400, 360), 800)
+  tab.click("What if…")
+  tab.type("Day", "218")
+  before = tab.bounding_box("Day")
+  tab.type("Day", "232")
+  expect tab.texts(css(".date")) == ["Wed 20 Jan 2027"] and tab.bounding_box("Day") == before
+  expect not tab.bounding_box(css(".date")).overlaps(tab.bounding_box("Play"))
+  expect not tab.overflows_horizontally(css(".date"))
+    and not tab.overflows_horizontally(css("html"))
+}
