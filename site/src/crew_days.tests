@@ -58,3 +58,10 @@ test "on Plot 12, the screeders answer for keeping the painters off floor 4" {
   tab.type("Day", "76")
   expect tab.texts(css(".record span + span"))[4] == "Kept off floor 4 by the screeders"
 }
+
+// Harbor Point's screeders lose 42 days, all of them above floor 3.
+test "a crew that lost no days in a brush isn't said to have never stopped" {
+  expect open_tab("/?site=1&floors=1-3").texts(css(".summary"))[3]
+    == "Worked 7 days, and lost none here."
+  expect open_tab("/").texts(css(".summary"))[0] == "Worked 49 days, and never stopped."
+}
