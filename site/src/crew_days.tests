@@ -1,4 +1,7 @@
 import test_tabs { css, open_tab }
+import ./model
+import ./regions { Region, Span }
+import ./sites
 import ./steps { open_linden_court }
 
 with test_tabs
@@ -64,4 +67,17 @@ test "a crew that lost no days in a brush isn't said to have never stopped" {
   expect open_tab("/?site=1&floors=1-3").texts(css(".summary"))[3]
     == "Worked 7 days, and lost none here."
   expect open_tab("/").texts(css(".summary"))[0] == "Worked 49 days, and never stopped."
+}
+
+// The three samples all end within 160 days.
+test "a crew is said to have never stopped only of the whole job, and only if it never did" {
+  set_time_limit(120s)
+  (site, brushed) = (each(1, 2, 3), each("", "&floors=1-3", "&weeks=1-6", "&floors=2-5&weeks=3-9"))
+  logs = sites.numbered(site).plan.records()
+  whole = Region { floors: Span.of_first(logs.size), days: Span.of_first(160) }
+  summaries = open_tab("/?site={site}{brushed}").texts(css(".summary"))
+  for index, crew in model.count_crews(logs, whole) {
+    stops = crew.away + crew.waiting_to_dry + crew.blocked_by.sum()
+    expect summaries[index].contains("never stopped") == (stops == 0 and brushed == "")
+  }
 }
