@@ -34,7 +34,7 @@ view CrewBar(crew: CrewTally, longest: Int) {
       <span data-cause="drying" style.width="{words.share(crew.waiting_to_dry, longest)}%"></span>
       <span data-cause="away" style.width="{words.share(crew.away, longest)}%"></span>
     </span>
-    <span class="summary">{words.crew_summary(crew)}</span>
+    <span class="summary">{words.crew_summary(crew, brush.is_whole)}</span>
   </li>
 }
 

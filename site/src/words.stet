@@ -119,9 +119,11 @@ pub fn crew_record(status: CrewStatus) -> Text {
   }
 }
 
-pub fn crew_summary(crew: CrewTally) -> Text {
+pub fn crew_summary(crew: CrewTally, is_whole_job: Bool) -> Text {
   if crew.total() == 0 { return "No days here." }
-  if crew.total() == crew.working { return "Worked {days(crew.working)}, and never stopped." }
+  if crew.total() == crew.working {
+    return "Worked {days(crew.working)}, and {if is_whole_job { "never stopped" } else { "lost none here" }}."
+  }
 
   var stops = List<Text>()
   for index, count in crew.blocked_by {
