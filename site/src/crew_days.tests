@@ -26,7 +26,7 @@ test "only the brushed floors and weeks count" {
   tab.type("Last week", "8")
   expect tab.texts(css(".summary"))[2..5] == [
     "Worked 3 days, and spent 5 off site.",
-    "Worked 0 days, and spent 2 blocked by the plasterers.",
+    "Did no work here, and spent 2 days blocked by the plasterers.",
     "No days here.",
   ]
 }
@@ -54,7 +54,7 @@ test "the daily record follows the cursor" {
 test "on Plot 12, the screeders answer for keeping the painters off floor 4" {
   tab = open_tab("/?site=12&floors=4-4&weeks=16-17")
   expect tab.texts(css(".summary"))[4]
-    == "Worked 0 days, and spent 5 blocked by the screeders and 5 waiting on drying."
+    == "Did no work here, and spent 5 days blocked by the screeders and 5 waiting on drying."
   expect tab.texts(css(".held-back h2")) == ["Most days were lost waiting for Screed"]
   tab.type("Day", "75")
   expect tab.texts(css(".record span + span"))[3] == "Off site, with floor 6 waiting"
@@ -80,4 +80,9 @@ test "a crew is said to have never stopped only of the whole job, and only if it
     stops = crew.away + crew.waiting_to_dry + crew.blocked_by.sum()
     expect summaries[index].contains("never stopped") == (stops == 0 and brushed == "")
   }
+}
+
+test "a crew that only waited did no work here" {
+  expect open_tab("/?site=1&floors=13-13&weeks=22-22").texts(css(".summary"))[3]
+    == "Did no work here, and spent 3 days blocked by the plasterers and 2 waiting on drying."
 }

@@ -125,12 +125,21 @@ pub fn crew_summary(crew: CrewTally, is_whole_job: Bool) -> Text {
     return "Worked {days(crew.working)}, and {if is_whole_job { "never stopped" } else { "lost none here" }}."
   }
 
-  var stops = List<Text>()
+  var stops = List<(Int, Text)>()
   for index, count in crew.blocked_by {
-    if count > 0 { stops.push("{count} blocked by the {Trade.all[index].crew}") }
+    stops.push((count, "blocked by the {Trade.all[index].crew}"))
   }
 
-  if crew.waiting_to_dry > 0 { stops.push("{crew.waiting_to_dry} waiting on drying") }
-  if crew.away > 0 { stops.push("{crew.away} off site") }
-  "Worked {days(crew.working)}, and spent {listed(stops)}."
+  stops.push((crew.waiting_to_dry, "waiting on drying"))
+  stops.push((crew.away, "off site"))
+  stops.retain(stop => stop.0 > 0)
+
+  var spent = stops.map(((count, how)) => "{count} {how}")
+  if crew.working > 0 {
+    return "Worked {days(crew.working)}, and spent {listed(spent)}."
+  }
+
+  // Only the sentence's first figure says that these are days.
+  spent[0] = "{days(stops[0].0)} {stops[0].1}"
+  "Did no work here, and spent {listed(spent)}."
 }

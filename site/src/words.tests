@@ -21,3 +21,17 @@ test "pace setters whose days were spent differently each get their own figures"
   })
     == "The electricians spent 1 day at work and 3 off site. The painters spent 4 days at work and none off site. Screed is next, with 2 days at work and 1 off site."
 }
+
+test "a crew that did no work has its first stop given in days, whatever kind it is" {
+  absent = CrewTally {
+    trade: :paint,
+    working: 0,
+    waiting_to_dry: 0,
+    away: 2,
+    blocked_by: List.filled(6, 0),
+  }
+
+  expect crew_summary(absent, false) == "Did no work here, and spent 2 days off site."
+  expect crew_summary(CrewTally { ..absent, waiting_to_dry: 1 }, false)
+    == "Did no work here, and spent 1 day waiting on drying and 2 off site."
+}
