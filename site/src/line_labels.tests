@@ -1,0 +1,23 @@
+import test_tabs { BrowserTab, css, open_tab }
+
+with test_tabs
+
+// The names are 12 pixels high and slant at 55 degrees or more, so at 15 pixels apart they can't
+// touch.
+fn expect_readable_names(tab: BrowserTab) {
+  names = tab.bounding_boxes(css(".line-label"))
+  expect names.size == 6
+  for next in 1..names.size { expect names[next].x - names[next - 1].x >= 15.0 }
+
+  (panel, heading) = (tab.bounding_box(css("#chart")), tab.bounding_box(css(".chart-heading")))
+  for name in names {
+    expect panel.x <= name.x and name.x + name.width <= panel.x + panel.width
+    expect not name.overlaps(heading)
+  }
+}
+
+test "the names of lines that end close together don't touch, on a phone either" {
+  tab = open_tab("/?site=2&crews=100x9-10x4-20x4-30x3-45x4-55x9")
+  tab.resize(each(1400, 390), 800)
+  expect_readable_names(tab)
+}
