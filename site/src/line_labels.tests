@@ -1,4 +1,6 @@
 import test_tabs { BrowserTab, css, open_tab }
+import ./links
+import ./plans { CrewPlan }
 
 with test_tabs
 
@@ -20,4 +22,14 @@ test "the names of lines that end close together don't touch, on a phone either"
   tab = open_tab("/?site=2&crews=100x9-10x4-20x4-30x3-45x4-55x9")
   tab.resize(each(1400, 390), 800)
   expect_readable_names(tab)
+}
+
+// The widths include the narrowest plot of each of the page's three layouts.
+test "all six names can be read for any replay, in any window" (site: u8, crews: [CrewPlan; 6]) {
+  set_time_limit(120s)
+  tab = open_tab("/?site={site}&crews={links.write_crews(crews)}")
+  for width in [1400, 1024, 640, 639, 320] {
+    tab.resize(width, 800)
+    expect_readable_names(tab)
+  }
 }
