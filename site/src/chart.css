@@ -1,8 +1,6 @@
 .chart-heading { display: flex; flex-wrap: wrap; justify-content: space-between; gap: 0.25rem 1rem }
 .chart-heading small { color: var(--muted-foreground); font-size: 0.78rem }
 
-.line-key { display: none }
-
 .chart {
   display: grid;
   grid-template:
@@ -13,13 +11,11 @@
   column-gap: 0.75rem;
 
   /* The crane and the lines' labels stand in the top margin. */
-  margin: 3.1rem 0 0.6rem;
+  margin: 3.8rem 0 0.6rem;
   user-select: none;
 }
 
 @media (width < 40rem) {
-  .line-key { display: flex; column-gap: 0.6rem }
-
   .chart {
     grid-template:
       "tower    plot " 21rem
@@ -28,6 +24,6 @@
       "play     .    " auto
       / 5.4rem minmax(0, 1fr);
     column-gap: 0.4rem;
-    margin: 2.2rem 0.3rem 0.6rem 0;
+    margin: 4.3rem 0.3rem 0.6rem 0;
   }
 }

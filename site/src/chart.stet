@@ -5,18 +5,12 @@ import ./player { Player }
 import ./plot { Plot }
 import ./scope { Scope }
 import ./tower { Tower }
-import ./trades { Trade }
 
 pub view Chart() {
   <div class="chart-heading">
     <ul class="key" aria-label="Shading">
       for cause in causes.idle {
         <li><span class="swatch" data-cause={cause.name}></span>{cause.label}</li>
-      }
-    </ul>
-    <ul class="key line-key" aria-label="Lines">
-      for trade in Trade.all {
-        <li class="trade-name" data-trade={trade.name}>{trade.label}</li>
       }
     </ul>
     <small>"Drag across the chart to brush floors and weeks."</small>

@@ -24,6 +24,44 @@ pub fn climb(spells: [Spell], trade: Trade) -> List<Stroke> {
   strokes.sorted_by(stroke => stroke.from.day)
 }
 
+pub fn day_at_top(spells: [Spell], trade: Trade) -> Int {
+  highest = climb(spells, trade).max_by(stroke => stroke.to.height)
+    else panic("every trade works on every floor")
+  highest.to.day
+}
+
+// Where to put the names of lines that end at `ends`, from left to right. A name moves right to
+// make room for the one before it, and those that would then pass `width` move back.
+pub fn spread(ends: [Int], gap: Size, width: Size) -> List<Int> {
+  claim result.size == ends.size
+  claim every next in 1..result.size { result[next] - result[next - 1] >= gap }
+  claim every place in result { place <= width }
+
+  // No name moves unless some are crowded.
+  spec have_room = (every next in 1..ends.size { ends[next] - ends[next - 1] >= gap })
+    and (every end in ends { end <= width })
+  claim if have_room { result == ends }
+
+  var places: List<Int> = copy ends
+  for next in 1..places.size {
+    invariant if have_room { places == ends }
+
+    places[next] = max(places[next], places[next - 1] + gap)
+  }
+
+  var limit: Int = width
+  for index in reverse 0..places.size {
+    invariant if have_room { places == ends }
+    invariant limit == (if index < places.size { places[index] - gap } else { width })
+    invariant every next in index + 1..places.size { places[next] - places[next - 1] >= gap }
+
+    places[index] = min(places[index], limit)
+    limit = places[index] - gap
+  }
+
+  places
+}
+
 // The links that join up a climb wherever the crew stood still or jumped to another floor.
 pub fn breaks(strokes: [Stroke]) -> List<Stroke> {
   var links = List<Stroke>()

@@ -8,3 +8,9 @@ test "a line leaves an unfinished floor partway up, and comes back to that heigh
   expect breaks(climb(spells, :concrete)).is_empty()
   expect path(breaks(climb(spells, :paint))) == ""
 }
+
+test spread {
+  [10, 40, 100], 20, 100 => [10, 40, 100]
+  [10, 12, 100], 20, 100 => [10, 30, 100]
+  [10, 95, 96], 20, 100  => [10, 80, 100]
+}

@@ -28,18 +28,6 @@
 .recorded { stroke-width: 1px; opacity: 0.55 }
 .break { stroke-width: 1.5px; stroke-dasharray: 1 4 }
 
-.line-label {
-  position: absolute;
-  bottom: 100%;
-  transform: translate(2px, 4px) rotate(-55deg);
-  transform-origin: left center;
-  color: var(--trade);
-  font-size: 0.75rem;
-  font-weight: 700;
-  line-height: 1;
-  pointer-events: none;
-}
-
 /* The brush's huge shadow fades all that's outside it, and the veil crops the shadow. */
 .veil { position: absolute; inset: 0; overflow: hidden }
 
@@ -87,8 +75,6 @@
 .spell, g { transition: opacity 0.15s }
 .dim { opacity: 0.16 }
 
-/* On a phone the lines end too close together for labels, so the chart has a key for them. */
 @media (width < 40rem) {
-  .line-label { display: none }
   .climb { stroke-width: 2px }
 }

@@ -4,6 +4,7 @@ import ./calendar
 import ./causes
 import ./cursor
 import ./job
+import ./line_labels { LineLabels }
 import ./lines
 import ./regions { Place }
 import ./spotlight
@@ -25,7 +26,7 @@ pub view Plot() {
       if job.is_replay { <RecordedLines/> }
       for trade in Trade.all { <Line spells={job.spells} trade={trade}/> }
     </svg>
-    for trade in Trade.all { <LineLabel trade={trade}/> }
+    <LineLabels/>
     if not brush.is_whole { <BrushFrame/> }
     <DayCursor/>
     if cursor.pointed is some(place) and not brush.is_dragging { <Readout place={place}/> }
@@ -99,15 +100,5 @@ view RecordedLines() {
 
   for trade in Trade.all {
     <path class="recorded" data-trade={trade.name} d={lines.path(lines.climb(@spells, trade))}/>
-  }
-}
-
-view LineLabel(trade: Trade) {
-  live highest = lines.climb(job.spells, trade).max_by(stroke => stroke.to.height)
-
-  if @highest is some(stroke) {
-    <span class="line-label" data-trade={trade.name} style.left="{job.across(stroke.to.day)}%">
-      {trade.label}
-    </span>
   }
 }
