@@ -43,17 +43,11 @@ pub fn spread(ends: [Int], gap: Size, width: Size) -> List<Int> {
   claim if have_room { result == ends }
 
   var places: List<Int> = copy ends
-  for next in 1..places.size {
-    invariant if have_room { places == ends }
-
-    places[next] = max(places[next], places[next - 1] + gap)
-  }
+  for next in 1..places.size { places[next] = max(places[next], places[next - 1] + gap) }
 
   var limit: Int = width
   for index in reverse 0..places.size {
-    invariant if have_room { places == ends }
     invariant limit == (if index < places.size { places[index] - gap } else { width })
-    invariant every next in index + 1..places.size { places[next] - places[next - 1] >= gap }
 
     places[index] = min(places[index], limit)
     limit = places[index] - gap
