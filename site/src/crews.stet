@@ -77,6 +77,7 @@ pub spec fn has_excuse(logs: [FloorLog], floor: Floor, trade: Trade, days: Int) 
 }
 
 // But for `trade`'s wait for this floor, all of `holder`'s work there would have come before `day`.
+// Nobody can know that until the holder has finished.
 pub spec fn is_excused(
   logs: [FloorLog],
   floor: Floor,
@@ -85,11 +86,12 @@ pub spec fn is_excused(
   day: Day,
 ) -> Bool {
   log = logs.get(floor) else return false
-  every visit in log.visits {
-    if visit.trade == holder and visit.day >= day {
-      has_excuse(logs, floor, trade, visit.day - day + 1)
-    }
-  }
+  floors.is_marked_done(log, holder)
+    and (every visit in log.visits {
+      if visit.trade == holder and visit.day >= day {
+        has_excuse(logs, floor, trade, visit.day - day + 1)
+      }
+    })
 }
 
 // The floor is `holder`'s, and `blamed` answers for the crews that are kept off it. If the holder
@@ -117,14 +119,19 @@ pub spec fn answers_for(
 }
 
 pub fn crew_status(logs: [FloorLog], trade: Trade, day: Day) -> CrewStatus {
-  claim (result is :working(_)) == (any log in logs { log.visits.has(floors.Visit { day, trade }) })
+  // A crew that was on several floors has its day on the lowest.
+  claim (result is :working(_)) == is_at_work(logs, trade, day)
   claim if result is :working(floor) {
-    floor < logs.size and logs[floor].visits.has(floors.Visit { day, trade })
+    floor < logs.size
+      and (any visit in logs[floor].visits { visit.trade == trade and visit.day == day })
+      and not is_at_work(logs[..floor], trade, day)
   }
 
   claim (result == :not_started) == not has_started(logs, trade, day)
   claim (result == :finished)
-    == (logs.size > 0 and (every log in logs { floors.has_finished(log, trade, day) }))
+    == (logs.size > 0
+      and not is_at_work(logs, trade, day)
+      and (every log in logs { floors.has_finished(log, trade, day) }))
 
   // Every idle day is counted: as away if a floor was open, and otherwise as a wait.
   claim (result is :away(_)) == (is_idle(logs, trade, day) and not is_waiting(logs, trade, day))
@@ -164,6 +171,16 @@ pub fn crew_status(logs: [FloorLog], trade: Trade, day: Day) -> CrewStatus {
           and visit.trade != blamed
           and floors.is_open_to(logs[floor], visit.trade, day) {
         has_excuse(logs, floor, visit.trade, visit.day - day + 1)
+      }
+    }
+  }
+
+  // A crew that hasn't finished its floor can't pass the blame for it to anyone.
+  claim if result is :blocked(floor, blamed) {
+    every holder: Trade {
+      if floors.is_open_to(logs[floor], holder, day)
+          and not floors.is_marked_done(logs[floor], holder) {
+        blamed == holder
       }
     }
   }
@@ -226,7 +243,10 @@ fn source_of_delay(logs: [FloorLog], floor: Floor, holder: Trade, day: Day) -> T
   claim Int(result) <= Int(holder)
   claim answers_for(logs, floor, holder, day, result)
 
-  if not logs[floor].has_visit(holder, day) { return holder }
+  if not logs[floor].has_visit(holder, day) or not logs[floor].is_finished_by(holder) {
+    return holder
+  }
+
   last_day = logs[floor].days_worked(holder).max() else panic("the holder has a record here")
   for trade in reverse Trade.all {
     if holder.comes_before(trade) { continue }

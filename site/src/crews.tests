@@ -34,6 +34,16 @@ test "it's still blamed for the days that it would have needed anyway" {
   expect crew_status(logs, :screed, 12) == :blocked(1, :wiring)
 }
 
+test "it has no excuse until it has finished the floor" {
+  logs = [floor_log("C....WP...S"), floor_log(".C....WWWpppp")]
+  expect crew_status(logs, :screed, each(11, 12)) == :blocked(1, :plaster)
+}
+
+test "a crew on two floors spends its day on the lower" {
+  logs = [floor_log("C"), floor_log(".C....w"), floor_log("C.....W")]
+  expect crew_status(logs, :wiring, 6) == :working(1)
+}
+
 test "a repeated record doesn't use up a crew's excuse" {
   var logs = [floor_log("C....WP...S"), floor_log(".C....WWWPPPP...S")]
   logs[1].visits.push(floors.Visit { day: 12, trade: :plaster })
@@ -129,7 +139,7 @@ test "records that are repeated and out of order give the same answers" {
 }
 
 test "a record far in the future keeps the floor, and the blame, with its trade" {
-  var logs = [floor_log("C....WP...S"), floor_log(".C....WWWPPPP")]
-  logs[1].visits.push(floors.Visit { day: 1_000_000_000_000, trade: :plaster })
+  var logs = [floor_log("C....WP...S"), floor_log(".C....WWWpppp")]
+  logs[1].visits.push(floors.Visit { day: 1_000_000_000_000, trade: :plaster, is_done: true })
   expect crew_status(logs, :screed, each(11, 12, 13, 999_999_999_999)) == :blocked(1, :plaster)
 }

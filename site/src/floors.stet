@@ -4,10 +4,10 @@ import ./trades { Trade }
 // Days are working days, counted from 0.
 pub type Day = Size
 
-// A daily record, which says that a crew spent the day on this floor.
-pub data Visit { day: Day, trade: Trade }
+// A daily record, which says that a crew spent the day on this floor, and whether it finished it.
+pub data Visit { day: Day, trade: Trade, is_done: Bool = false }
 
-// All of one floor's records, in any order. A trade finishes the floor on its last recorded day.
+// All of one floor's records, in any order.
 pub data FloorLog { visits: List<Visit> = [] }
 
 // Who may work on a floor. If it stands empty, only the trade that it's open to can be blamed.
@@ -42,24 +42,19 @@ pub fn Status.trade(self) -> Trade? {
 }
 
 // The brief's rules are stated with these spec functions, which share nothing with the code below.
-pub spec fn is_last_visit(log: FloorLog, visit: Visit) -> Bool {
-  every other in log.visits { other.trade != visit.trade or other.day <= visit.day }
-}
-
 pub spec fn must_dry(log: FloorLog, day: Day) -> Bool {
   any visit in log.visits {
-    is_last_visit(log, visit) and visit.day < day <= visit.day + visit.trade.drying_days
+    visit.is_done and visit.day < day <= visit.day + visit.trade.drying_days
   }
 }
 
-// Every earlier trade has been here, has left for good, and its work is dry.
+// Every earlier trade has marked the floor done, and its work is dry.
 pub spec fn prerequisites_met(log: FloorLog, trade: Trade, day: Day) -> Bool {
   every earlier: Trade {
     if Int(earlier) < Int(trade) {
-      (any visit in log.visits { visit.trade == earlier })
-        and (every visit in log.visits {
-          visit.trade != earlier or visit.day + earlier.drying_days < day
-        })
+      any visit in log.visits {
+        visit.trade == earlier and visit.is_done and visit.day + earlier.drying_days < day
+      }
     }
   }
 }
@@ -69,8 +64,11 @@ pub spec fn has_begun(log: FloorLog, trade: Trade, day: Day) -> Bool {
 }
 
 pub spec fn has_finished(log: FloorLog, trade: Trade, day: Day) -> Bool {
-  (any visit in log.visits { visit.trade == trade })
-    and (every visit in log.visits { visit.trade != trade or visit.day < day })
+  any visit in log.visits { visit.trade == trade and visit.is_done and visit.day < day }
+}
+
+pub spec fn is_marked_done(log: FloorLog, trade: Trade) -> Bool {
+  any visit in log.visits { visit.trade == trade and visit.is_done }
 }
 
 // The trade has work to do here, and nothing stands in its way.
@@ -95,12 +93,19 @@ pub fn FloorLog.began_before(self, trade: Trade, day: Day) -> Bool {
 pub fn FloorLog.finished_before(self, trade: Trade, day: Day) -> Bool {
   claim result == has_finished(self, trade, day)
 
-  @began_before(trade, day) and @visits.all(visit => visit.trade != trade or visit.day < day)
+  @visits.any(visit => visit.trade == trade and visit.is_done and visit.day < day)
+}
+
+pub fn FloorLog.is_finished_by(self, trade: Trade) -> Bool {
+  claim result == is_marked_done(self, trade)
+
+  @visits.any(visit => visit.trade == trade and visit.is_done)
 }
 
 fn FloorLog.is_drying(self, trade: Trade, day: Day) -> Bool {
-  @visits.any(visit => visit.trade == trade and day - visit.day <= trade.drying_days)
-    and @finished_before(trade, day)
+  @visits.any(
+    visit => visit.trade == trade and visit.is_done and 0 < day - visit.day <= trade.drying_days
+  )
 }
 
 pub fn FloorLog.turn(self, day: Day) -> Turn {
@@ -129,13 +134,15 @@ pub fn FloorLog.is_turn_of(self, trade: Trade, day: Day) -> Bool {
 pub fn FloorLog.status(self, day: Day) -> Status {
   spec is_worked = any visit in @visits { visit.day == day }
   claim (result is :working(_)) == is_worked
-  claim if result is :working(trade) { @visits.has(Visit { day, trade }) }
+  claim if result is :working(trade) {
+    (any visit in @visits { visit.day == day and visit.trade == trade })
+      and (every visit in @visits { visit.day != day or Int(trade) <= Int(visit.trade) })
+  }
+
   claim (result is :drying(_)) == (must_dry(self, day) and not is_worked)
   claim if result is :drying(trade) {
     any visit in @visits {
-      visit.trade == trade
-        and is_last_visit(self, visit)
-        and visit.day < day <= visit.day + trade.drying_days
+      visit.trade == trade and visit.is_done and visit.day < day <= visit.day + trade.drying_days
     }
   }
 
@@ -143,7 +150,9 @@ pub fn FloorLog.status(self, day: Day) -> Status {
   claim (result == :unbuilt)
     == (not is_worked and not must_dry(self, day) and not has_begun(self, :concrete, day))
   claim (result == :done)
-    == (not must_dry(self, day) and (every trade: Trade { has_finished(self, trade, day) }))
+    == (not is_worked
+      and not must_dry(self, day)
+      and (every trade: Trade { has_finished(self, trade, day) }))
 
   // The two kinds of waste hold even for a trade that has no record here at all.
   claim every trade: Trade {
@@ -161,6 +170,7 @@ pub fn FloorLog.status(self, day: Day) -> Status {
   // down to that trade, as unfinished if it had begun.
   claim every visit in @visits {
     if visit.day > day
+        and not has_finished(self, visit.trade, visit.day)
         and not is_worked
         and not must_dry(self, day)
         and prerequisites_met(self, visit.trade, day) {
@@ -176,11 +186,13 @@ pub fn FloorLog.status(self, day: Day) -> Status {
 
   // Nobody is blamed once they've finished.
   claim if result.blamed() is some(trade) {
-    (every visit in @visits { visit.trade != trade })
-      or (any visit in @visits { visit.trade == trade and visit.day > day })
+    every visit in @visits { visit.trade != trade or not visit.is_done or visit.day > day }
   }
 
-  if @visits.first_where(visit => visit.day == day) is some(visit) { return :working(visit.trade) }
+  if Trade.all.first_where(trade => @has_visit(trade, day)) is some(trade) {
+    return :working(trade)
+  }
+
   match @turn(day) {
     :drying(trade) => :drying(trade)
     :open_to(trade) if @began_before(trade, day) => :unfinished(trade)
@@ -188,4 +200,12 @@ pub fn FloorLog.status(self, day: Day) -> Status {
     :open_to(trade) => :ready(trade)
     :done => :done
   }
+}
+
+// A day's status goes by the records up to that day, whatever their order or repeats. So adding
+// records for later dates never changes it.
+pub proof fn later_records_change_nothing(log: FloorLog, longer: FloorLog, day: Day) {
+  require every visit in log.visits { visit.day > day or longer.visits.has(visit) }
+  require every visit in longer.visits { visit.day > day or log.visits.has(visit) }
+  claim longer.status(day) == log.status(day)
 }

@@ -37,13 +37,28 @@ test "plaster that went on before the wiring was done still gets its drying time
   expect log.status(12) == :ready(:screed)
 }
 
+test "until a trade marks a floor done, it's left unfinished and doesn't dry" {
+  log = floor_log("C....Wpp")
+  expect log.status(each(8, 9, 1_000_000)) == :unfinished(:plaster)
+  expect floor_log("c....W").status(6) == :unfinished(:concrete)
+}
+
+test "two trades on a floor are shown as the earlier one" {
+  visits = [Visit { day: 3, trade: :paint }, Visit { day: 3, trade: :wiring }]
+  expect FloorLog { visits }.status(3) == :working(:wiring)
+  expect FloorLog { visits: visits.reversed() }.status(3) == :working(:wiring)
+}
+
 type EarlyDay = Int where 0 <= it <= 30
 
-test "the order of the records doesn't change who is blamed" (
-  records: List<(EarlyDay, Trade)>,
+test "neither the order of the records nor any later ones change a day's status" (
+  visits: List<(EarlyDay, Trade, Bool)>,
   day: EarlyDay,
 ) {
-  visits = records.map(((on_day, trade)) => Visit { day: on_day, trade })
-  backward = FloorLog { visits: visits.reversed() }
-  expect FloorLog { visits }.status(day).blamed() == backward.status(day).blamed()
+  log = FloorLog {
+    visits: visits.map(((on_day, trade, is_done)) => Visit { day: on_day, trade, is_done }),
+  }
+
+  expect FloorLog { visits: log.visits.reversed() }.status(day) == log.status(day)
+  expect FloorLog { visits: log.visits.filter(it => it.day <= day) }.status(day) == log.status(day)
 }

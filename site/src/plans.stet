@@ -83,9 +83,9 @@ fn Progress.is_open_to(self, trade: Trade, day: Day) -> Bool {
 }
 
 fn Progress.work(edit self, plan: Plan, floor: Floor, trade: Trade, day: Day) {
-  @log.visits.push(Visit { day, trade })
   @days_worked += 1
   days_left = plan.days_needed(trade, floor) - @days_worked
+  @log.visits.push(Visit { day, trade, is_done: days_left == 0 })
   if days_left == 1 { @open_from = day + 1 + plan.days_without_parts(trade, floor) }
   if days_left == 0 {
     @trade = Trade.all.get(Int(trade) + 1)

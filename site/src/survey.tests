@@ -12,9 +12,11 @@ test "a floor's spells follow one another" {
 
 type EarlyDay = Int where 0 <= it < 20
 
-test "each day of each floor is in exactly one spell" (records: List<List<(EarlyDay, Trade)>>) {
+test "each day of each floor is in exactly one spell" (
+  records: List<List<(EarlyDay, Trade, Bool)>>,
+) {
   logs = records.map(visits => FloorLog {
-    visits: visits.map(((day, trade)) => floors.Visit { day, trade }),
+    visits: visits.map(((day, trade, is_done)) => floors.Visit { day, trade, is_done }),
   })
 
   spells = Survey(logs, 20).spells()
