@@ -14,8 +14,9 @@ fn standings_for(plan: Plan, floors: Span) -> Standings {
 test "days off site are a crew's own, and days blocked aren't" {
   tower = Survey([floor_log("C....WP.....S"), floor_log(".C....W.....WP")], 14)
   found = Standings(tower, Span.of_first(2))
-  expect found.setters == [OwnDays { trade: :wiring, working: 3, away: 5 }]
-  expect found.next.map(crew => (crew.trade, crew.total())) == [(:concrete, 2), (:plaster, 2)]
+  expect found.setters == [OwnDays { trade: :wiring, working: 3, away: 5, floors: 2 }]
+  expect found.next.map(crew => (crew.trade, crew.total(), crew.floors))
+    == [(:concrete, 2, 2), (:plaster, 2, 2), (:screed, 1, 1)]
 }
 
 test "five trades can tie for the pace, but six can't" {
@@ -28,8 +29,40 @@ test "five trades can tie for the pace, but six can't" {
     == [:concrete, :wiring, :plaster, :screed, :joinery]
 }
 
-test "with no records, no trade is slower than the rest" {
-  expect Standings(Survey([], 0), Span.of_first(0)).setters.is_empty()
+test "with no records, it's too early to say" {
+  found = Standings(Survey([], 0), Span.of_first(0))
+  expect found.setters.is_empty() and found.is_too_early()
+}
+
+fn standings_so_far(sketches: [Str], floors: Span) -> Standings {
+  logs = sketches.map(floor_log)
+  Standings(Survey(logs, plans.duration(logs)), floors)
+}
+
+// The concreters have far more own days, and the electricians' days on floor 2 don't count yet.
+test "the trade that has climbed furthest doesn't set the pace for that" {
+  tower = ["CC....WWW", "..CC.....wwwww", "....CC", "......c"]
+  found = standings_so_far(tower, Span.of_first(4))
+  expect found.setters == [OwnDays { trade: :wiring, working: 3, away: 0, floors: 1 }]
+  expect found.next == [OwnDays { trade: :concrete, working: 6, away: 0, floors: 3 }]
+  expect found.left_out == [:plaster, :screed, :paint, :joinery] and not found.is_too_early()
+
+  upstairs = standings_so_far(tower, Span.between(1, 3))
+  expect upstairs.is_too_early() and upstairs.setters.is_empty()
+}
+
+test "trades that have finished different numbers of floors can tie" {
+  found = standings_so_far(["CC....WW", "..CC"], Span.of_first(2))
+  expect found.setters.is_empty() and found.next.size == 2 and not found.is_too_early()
+}
+
+// Both are 1.1 to one decimal.
+test "paces are compared exactly" {
+  (concrete, wiring) = (
+    OwnDays { trade: :concrete, working: 10, away: 0, floors: 9 },
+    OwnDays { trade: :wiring, working: 8, away: 1, floors: 8 },
+  )
+  expect slowest([concrete, wiring]) == [wiring]
 }
 
 // However late the crews start, and however long that keeps the others waiting.
@@ -50,6 +83,7 @@ test "any floors of any replay agree with a second way of counting" (
 ) {
   plan = Plan { ..sites.numbered(site).plan, crews }
   floors = Span.between(Int(ends[0]) % plan.floor_count, Int(ends[1]) % plan.floor_count)
-  expect standings_for(plan, floors).setters.map(crew => (crew.trade, crew.working, crew.away))
+  expect standings_for(plan, floors).setters
+      .map(crew => (crew.trade, Int(crew.working), Int(crew.away)))
     == model.pace_setters(plan.records(), floors)
 }

@@ -22,7 +22,7 @@ view WhoSetThePace() {
   <div class="finding pace" role="status">
     <h3>"{words.span_name("floor", brush.floors)}, all weeks"</h3>
     <h2 data-trade={if @setters.size == 1 { @setters[0].trade.name }}>
-      {words.pace_verdict(@setters)}
+      {words.pace_verdict(brush.standings)}
     </h2>
     <p>{words.pace_evidence(brush.standings)}</p>
   </div>

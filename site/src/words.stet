@@ -42,9 +42,10 @@ pub fn region_name(floors: Span, weeks: Span) -> Text {
 
 fn trade_names(named: [Trade]) -> Text { listed(named.map(trade => "{trade.label}")) }
 
-pub fn pace_verdict(setters: [OwnDays]) -> Text {
-  names = trade_names(setters.map(crew => crew.trade))
-  match setters.size {
+pub fn pace_verdict(standings: Standings) -> Text {
+  if standings.is_too_early() { return "Too early to say who set the pace" }
+  names = trade_names(standings.setters.map(crew => crew.trade))
+  match standings.setters.size {
     0 => "No trade was slower than the rest"
     1 => "{names} set the pace"
     else => "{names} tied for setting the pace"
@@ -70,6 +71,36 @@ pub fn pace_evidence(standings: Standings) -> Text {
 
 fn own_days(crew: OwnDays) -> Text {
   "{days(crew.working)} at work and {if crew.away == 0 { "none" } else { "{crew.away}" }} off site"
+}
+
+// While a job is under way, its trades have finished different floors, so their totals can't be
+// compared.
+pub fn pace_evidence_so_far(standings: Standings) -> Text {
+  (setters, next, left_out) = (standings.setters, standings.next, standings.left_out)
+  if next.is_empty() { return "No trade has finished any of these floors." }
+
+  names = trade_names(next.map(crew => crew.trade))
+  if standings.is_too_early() { return "Only {names} has finished any of these floors." }
+
+  compared = if setters.is_empty() {
+    "{names} each took {days_a_floor(next[0])} days a floor."
+  } else {
+    who = if setters.size == 1 { "The {setters[0].trade.crew}" } else { "Each" }
+    "{who} took {days_a_floor(setters[0])} days a floor. {names} {is_or_are(next.size)} next, at {days_a_floor(next[0])}."
+  }
+
+  if left_out.is_empty() { return compared }
+  "{compared} {trade_names(left_out)} {is_or_are(left_out.size)} left out, with no floor finished here."
+}
+
+// It's rounded to the nearest tenth.
+fn days_a_floor(crew: OwnDays) -> Text {
+  tenths = (20 * crew.total() + crew.floors) / (2 * crew.floors)
+  "{tenths / 10}.{tenths % 10}"
+}
+
+fn is_or_are(count: Size) -> Str {
+  if count == 1 { "is" } else { "are" }
 }
 
 pub fn holdup_verdict(waited_for: [Holdup]) -> Text {

@@ -12,14 +12,30 @@ expect evidence(Holdup { ..paint, floor_days: 0 }) == "No day was lost waiting f
 
 test "pace setters whose days were spent differently each get their own figures" {
   setters = [
-    OwnDays { trade: :wiring, working: 1, away: 3 },
-    OwnDays { trade: :paint, working: 4, away: 0 },
+    OwnDays { trade: :wiring, working: 1, away: 3, floors: 1 },
+    OwnDays { trade: :paint, working: 4, away: 0, floors: 1 },
   ]
   expect pace_evidence(Standings {
     setters,
-    next: [OwnDays { trade: :screed, working: 2, away: 1 }],
+    next: [OwnDays { trade: :screed, working: 2, away: 1, floors: 1 }],
   })
     == "The electricians spent 1 day at work and 3 off site. The painters spent 4 days at work and none off site. Screed is next, with 2 days at work and 1 off site."
+}
+
+fn took(trade: Trade, days: Size, floors: Size) -> OwnDays {
+  OwnDays { trade, working: days - 1, away: 1, floors }
+}
+
+test "paces are given to the nearest tenth while a job is under way" {
+  tied = [took(:concrete, 29, 20), took(:wiring, 58, 40)]
+  expect pace_evidence_so_far(Standings { setters: tied, next: [took(:paint, 4, 3)] })
+    == "Each took 1.5 days a floor. Paint is next, at 1.3."
+  expect pace_evidence_so_far(Standings { setters: [], next: tied, left_out: [:joinery] })
+    == "Concrete and Wiring each took 1.5 days a floor. Joinery is left out, with no floor finished here."
+  expect pace_evidence_so_far(Standings { setters: [], next: [took(:concrete, 2, 1)] })
+    == "Only Concrete has finished any of these floors."
+  expect pace_evidence_so_far(Standings { setters: [], next: [] })
+    == "No trade has finished any of these floors."
 }
 
 test "a crew that did no work has its first stop given in days, whatever kind it is" {
