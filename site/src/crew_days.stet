@@ -45,7 +45,7 @@ pub view DailyRecord() {
     </h2>
   </header>
   <p class="muted">
-    "{calendar.day_name(cursor.day)}, in week {calendar.week_of(cursor.day) + 1}."
+    "{job.dates.day_name(cursor.day)}, in week {calendar.week_of(cursor.day) + 1}."
   </p>
   <ul class="rows">
     for trade in Trade.all {

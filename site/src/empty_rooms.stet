@@ -2,7 +2,6 @@
 import fields
 import extra/data_table
 import ./brush
-import ./calendar
 import ./causes
 import ./cursor
 import ./job
@@ -74,7 +73,7 @@ pub view EmptyRooms() {
     view cell(wait, field) {
       match field {
         "floor" => <button class="link" on.click={show_on_chart(wait)}>"Floor {wait.floor}"</button>
-        "from" => "{calendar.day_name(wait.from)}"
+        "from" => "{job.dates.day_name(wait.from)}"
         "days" => <Length days={wait.days} longest={@longest}/>
         "trade" => <span class="trade-name" data-trade={wait.trade.lower_ascii()}>
           {wait.trade}

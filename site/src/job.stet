@@ -12,6 +12,7 @@ var changed_plan: Plan? = none
 
 pub live site = sites.numbered(@site_number)
 pub live floor_count = @site.plan.floor_count
+pub live dates = calendar.made_up
 pub live plan = @changed_plan else @site.plan
 pub live is_replay = @plan != @site.plan
 

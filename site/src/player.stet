@@ -1,6 +1,5 @@
 // The controls that move the cursor through the job's days.
 import icons { Icon }
-import ./calendar
 import ./cursor
 import ./job
 
@@ -15,11 +14,11 @@ pub view Player() {
   <input
     type="range"
     aria-label="Day"
-    aria-valuetext={calendar.day_name(cursor.resting_day)}
+    aria-valuetext={job.dates.day_name(cursor.resting_day)}
     min="0"
     max={job.day_count - 1}
     value={cursor.resting_day}
     on.input={cursor.choose(value)}
   />
-  <b class="date">{calendar.day_name(cursor.day)}</b>
+  <b class="date">{job.dates.day_name(cursor.day)}</b>
 }

@@ -1,6 +1,5 @@
 // The middle of the chart, where each trade's line climbs over the shaded days of the floors.
 import ./brush
-import ./calendar
 import ./causes
 import ./cursor
 import ./job
@@ -54,7 +53,7 @@ view Readout(place: Place) {
     style.bottom="{job.up(place.floor)}%"
   >
     <p class="readout" class.leftward={place.day > job.day_count / 2}>
-      <b>"Floor {place.floor + 1} · {calendar.day_name(place.day)} "</b>
+      <b>"Floor {place.floor + 1} · {job.dates.day_name(place.day)} "</b>
       {words.floor_story(job.shown, place)}
     </p>
   </div>

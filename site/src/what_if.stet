@@ -1,5 +1,4 @@
 // Replays the job with crews that work at another pace or start on another day.
-import ./calendar
 import ./findings { Findings }
 import ./job
 import ./plans { CrewPlan }
@@ -43,11 +42,11 @@ view CrewSliders(trade: Trade, crew: CrewPlan) {
       />
     </label>
     <label class.changed={crew.start != @recorded.start}>
-      "From {calendar.day_name(crew.start)}"
+      "From {job.dates.day_name(crew.start)}"
       <input
         type="range"
         aria-label="{trade.label}, earliest start"
-        aria-valuetext={calendar.day_name(crew.start)}
+        aria-valuetext={job.dates.day_name(crew.start)}
         min="0"
         max={plans.latest_start}
         value={crew.start}
@@ -63,7 +62,7 @@ view Outcomes() {
   <dl class="outcomes" aria-live="polite">
     <Outcome
       label="Last day's work"
-      figure={calendar.day_name(job.duration - 1)}
+      figure={job.dates.day_name(job.duration - 1)}
       change={job.duration - job.recorded.day_count}
     />
     <Outcome
