@@ -16,3 +16,19 @@ pub fn floor_log(sketch: Str) -> FloorLog {
 
   log
 }
+
+// A job that's under way, as a foreman would write it.
+pub const quay_lane = """
+  Quay Lane,3
+  2025-09-03,1,Concrete
+  2025-09-04,1,Concrete,done
+  2025-09-05,2,Concrete
+  2025-09-08,2,Concrete,done
+  2025-09-11,1,Wiring
+  2025-09-12,1,Wiring
+  2025-09-15,1,Wiring,done
+  2025-09-16,2,Wiring
+  2025-09-17,1,Plaster
+  2025-09-18,1,Plaster,done
+  2025-09-22,3,Concrete
+  """

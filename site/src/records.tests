@@ -1,0 +1,91 @@
+import ./plans
+import ./sketches { floor_log, quay_lane }
+
+fn refusal_of(text: Str) -> Refusal? {
+  _ = read(text) catch refusal { return refusal }
+  none
+}
+
+test "week 1 is the earliest record's week, and weekends are skipped" {
+  found = read(quay_lane)
+  expect found.name == "Quay Lane" and found.dates.day_name(0) == "Mon 1 Sep 2025"
+  expect found.logs == ["..CC....WWW.PP", "....CC.....w", "...............c"].map(floor_log)
+}
+
+test "order, repeats, capitals, blank lines, spaces, commas, line ends and a mark are ignored" {
+  lines = quay_lane.lines()[1..]
+  records = each(
+    lines.reversed().join("\n"),
+    (lines + lines).join("\n"),
+    "2025-09-04,1,Concrete\n{lines.join("\n")}\n2025-09-18,1,Plaster",
+    lines.join("\n").upper_ascii(),
+    lines.join("\n\n \t\n,,,\n"),
+    lines.join(" \n\u{a0}").replace(",", " ,\t"),
+    lines.join(",, ,\n"),
+    lines.join("\r\n") + "\r\n",
+  )
+  heading = each("Quay Lane,3\n", "\u{feff}Quay Lane,3,,\r\n", "\u{feff}\n,\n Quay Lane , 3\n")
+  expect read(heading + records) == read(quay_lane)
+}
+
+test "a bad line is refused with its number, and why" {
+  (line, fault) = each(
+    ("2025-09-20,3,Concrete", Fault.weekend),
+    ("2025-09-21,3,Concrete", Fault.weekend),
+    ("2025-09-31,3,Concrete", Fault.impossible_date),
+    ("2026-02-29,3,Concrete", Fault.impossible_date),
+    ("23/09/2025,3,Concrete", Fault.impossible_date),
+    ("2025-09-23,4,Concrete", Fault.outside_tower(3)),
+    ("2025-09-23,0,Concrete", Fault.outside_tower(3)),
+    ("2025-09-23,2,Tiling", Fault.unknown_trade),
+    ("2025-09-23,2,Wiring,nearly", Fault.malformed),
+    ("2025-09-23,2,Wiring,done,done", Fault.malformed),
+    ("2025-09-23,2,Wiring,,done", Fault.malformed),
+    ("2025-09-23,2.5,Wiring", Fault.malformed),
+    ("2025-09-23,2", Fault.malformed),
+    ("2025-09-23,2,,done", Fault.malformed),
+    ("2025-09-19,1,Wiring", Fault.after_done(8)),
+    ("2025-09-19,1,Wiring,done", Fault.after_done(8)),
+  )
+  expect refusal_of("{quay_lane}\n{line}") == :bad_line(13, fault)
+}
+
+test "the first bad line is named, even if it's only bad because of a line further down" {
+  late = "2025-09-05,1,Concrete"
+  (tiling, done) = ("2025-09-05,1,Tiling", "2025-09-04,1,Concrete,done")
+  expect refusal_of("A,1\n\n{late}\n{tiling}\n{done}") == :bad_line(3, :after_done(5))
+  expect refusal_of("A,1\n{tiling}\n{late}\n{done}") == :bad_line(2, :unknown_trade)
+  expect refusal_of("A,1\n{late},done\n{done}") == :bad_line(2, :after_done(3))
+}
+
+test "the first line has a name, and from 1 to 40 floors" {
+  record = "2025-09-03,1,Concrete"
+  expect read("A,1\n{record}").logs.size == 1 and read("A,40\n{record}").logs.size == 40
+  expect read("Block B, Quay Lane,3\n{record}").name == "Block B, Quay Lane"
+  expect refusal_of("A,{each(0, 41, -1)}\n{record}") == :bad_line(1, :impossible_tower)
+  for heading in ["Quay Lane", "3", ",3", "Quay Lane,three", record] {
+    expect refusal_of("\n{heading}\n{record}") == :bad_line(2, :malformed_heading)
+  }
+}
+
+test "a text with no records is refused" {
+  expect refusal_of(each("", " \n,\n", "Quay Lane,3", "Quay Lane,3\n\n")) == :no_records
+}
+
+test "records can reach week 104, and no further" {
+  expect plans.duration(read("{quay_lane}\n2027-08-27,3,Concrete").logs) == 520
+  expect refusal_of("{quay_lane}\n2027-08-30,3,Concrete") == :too_long(105, 2, 13)
+  expect refusal_of("A,1\n9999-12-31,1,Paint\n0000-01-03,1,Paint") == :too_long(521_775, 3, 2)
+}
+
+test "the first and last working days that can be written are read" {
+  expect read("A,1\n0000-01-03,1,Paint").logs == [floor_log("t")]
+  expect read("A,1\n9999-12-31,1,Paint").logs == [floor_log("....t")]
+}
+
+test "damaged text is read or refused, and never panics" (at: u8, cut: u8, junk: Text) {
+  from = min(Int(at), quay_lane.size)
+  rest = quay_lane[min(from + Int(cut) % 8, quay_lane.size)..]
+  text = "{quay_lane[..from]}{junk}{rest}"
+  if refusal_of(text) is some(:bad_line(line, _)) { expect 1 <= line <= text.lines().size }
+}
