@@ -47,8 +47,8 @@ main {
   padding: 1rem 1.5rem 3rem;
 }
 
-.masthead { display: flex; flex-wrap: wrap; align-items: center; justify-content: space-between; gap: 0.75rem }
-.masthead h1 { margin: 0; font-size: 1rem; letter-spacing: 0.08em; text-transform: uppercase }
+.masthead { display: flex; flex-wrap: wrap; align-items: center; gap: 0.75rem }
+.masthead h1 { margin: 0 auto 0 0; font-size: 1rem; letter-spacing: 0.08em; text-transform: uppercase }
 
 .headline { margin: 0 }
 .headline h2 { margin: 0; font-size: clamp(1.25rem, 2.3vw, 2rem); font-weight: 400; line-height: 1.25 }

@@ -25,6 +25,11 @@ fn open_site(number: Int) {
 
 fn open_random_site() { open_site(100 + Random.below(9900)) }
 
+fn save_records() {
+  text = job.records.write()
+  Files.download(Files.from_bytes("{job.records.name}.csv", "text/csv", text))
+}
+
 fn escape() {
   if brush.is_dragging { return brush.cancel_drag() }
   brush.clear()
@@ -36,6 +41,9 @@ view Page() {
     <header class="masthead">
       <h1>"Floors Waiting for Trades"</h1>
       <SitePicker/>
+      <button class="small" on.click={save_records()}>
+        <Icon name={icons.download}/> "Save records"
+      </button>
     </header>
     <Headline/>
     <div class="board">

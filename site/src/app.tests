@@ -112,6 +112,20 @@ test "brushing weeks changes who held others back, but not who set the pace" {
     == ["Plaster set the pace", "Most days were lost waiting for Wiring"]
 }
 
+test "Harbor Point saves as 387 lines" {
+  tab = open_tab("/")
+  text = steps.saved_text(tab)
+  lines = text.lines()
+  expect tab.downloads().map(file => file.name) == ["Harbor Point.csv"] and lines.size == 387
+  expect lines[..2] == ["Harbor Point,16", "2026-03-02,1,Concrete"]
+  expect lines[386] == "2026-10-02,16,Joinery,done"
+}
+
+test "a replay saves its own days, and not the recorded ones" {
+  text = steps.saved_text(open_tab("/?site=3&crews=0x3-7x3-11x3-17x3-25x3-29x4"))
+  expect text.ends_with("\n2026-06-04,10,Joinery,done\n")
+}
+
 test "aimless use breaks nothing" {
   set_time_limit(120s)
   open_tab("/").run_random_steps(60)

@@ -2,7 +2,7 @@
 import ./calendar
 import ./findings { Findings }
 import ./plans { CrewPlan, Plan }
-import ./sites
+import ./sites { Site }
 import ./survey { Survey }
 import ./tallies
 import ./trades { Trade }
@@ -12,7 +12,6 @@ var changed_plan: Plan? = none
 
 pub live site = sites.numbered(@site_number)
 pub live floor_count = @site.plan.floor_count
-pub live dates = calendar.made_up
 pub live plan = @changed_plan else @site.plan
 pub live is_replay = @plan != @site.plan
 
@@ -20,7 +19,9 @@ live recorded_logs = @site.plan.records()
 pub live recorded = Survey(@recorded_logs, plans.duration(@recorded_logs))
 pub live recorded_overall = Findings(@recorded, tallies.whole(@recorded))
 
-live logs = @plan.records()
+pub live records = Site { ..@site, plan: @plan }.records()
+pub live dates = @records.dates
+live logs = @records.logs
 pub live duration = plans.duration(@logs)
 
 // The chart never shrinks below the records, so that a quicker replay is seen to end sooner.

@@ -1,4 +1,4 @@
-// A site's daily records, and the text that they're read from.
+// A site's daily records, and the text that they're read from and saved as.
 import time
 import unicode
 import ./calendar { Calendar }
@@ -113,4 +113,22 @@ fn logs_of(entries: [Entry], dates: Calendar, floor_count: Size) -> List<FloorLo
   }
 
   tower.map(visits => FloorLog { visits })
+}
+
+// The records are in order of date, floor and trade.
+pub fn Records.write(self) -> Text {
+  var placed = List<(Floor, Visit)>()
+  for floor, log in @logs {
+    placed.append(log.visits.map(visit => (Floor(floor), visit)))
+  }
+
+  placed.sort_by(((floor, visit)) => (visit.day, floor, Int(visit.trade)))
+
+  var text = "{@name},{@logs.size}\n"
+  for (floor, visit) in placed {
+    mark = if visit.is_done { ",done" } else { "" }
+    text.add("{@dates.date(visit.day)},{floor + 1},{visit.trade.label}{mark}\n")
+  }
+
+  text
 }

@@ -1,4 +1,8 @@
-import ./plans
+import ./plans { CrewPlan, Plan }
+import ./findings { Findings }
+import ./sites { Site }
+import ./survey { Survey }
+import ./tallies
 import ./sketches { floor_log, quay_lane }
 
 fn refusal_of(text: Str) -> Refusal? {
@@ -88,4 +92,44 @@ test "damaged text is read or refused, and never panics" (at: u8, cut: u8, junk:
   rest = quay_lane[min(from + Int(cut) % 8, quay_lane.size)..]
   text = "{quay_lane[..from]}{junk}{rest}"
   if refusal_of(text) is some(:bad_line(line, _)) { expect 1 <= line <= text.lines().size }
+}
+
+test "records are saved once each, by date, floor and trade" {
+  text = "A, B,2\n2026-01-02,1,paint\n2025-12-31,2,wiring\n2025-12-31,1,JOINERY,Done\n"
+  expect read("{text}2025-12-31,1,Screed\n2025-12-31,1,Joinery").write() == """
+    A, B,2
+    2025-12-31,1,Screed
+    2025-12-31,1,Joinery,done
+    2025-12-31,2,Wiring
+    2026-01-02,1,Paint
+
+    """
+  expect read(quay_lane).write() == "{quay_lane}\n"
+}
+
+// A replay that starts late has a later week 1 when it's opened again, so this goes by dates.
+fn expect_same_when_reopened(saved: Records) {
+  opened = read(saved.write())
+  expect opened.name == saved.name
+  before = Survey(saved.logs, plans.duration(saved.logs))
+  after = Survey(opened.logs, plans.duration(opened.logs))
+  skipped = saved.dates.day_of(opened.dates.date(0))
+  expect before.rows == after.rows.map(row => List.filled(skipped, floors.Status.unbuilt) + row)
+  expect Findings(before, tallies.whole(before)) == Findings(after, tallies.whole(after))
+}
+
+test "any site that's saved opens with the same statuses on the same dates" (number: Int) {
+  expect_same_when_reopened(sites.numbered(number).records())
+}
+
+test "so does any replay" (number: u8, crews: [CrewPlan; 6]) {
+  site = sites.numbered(number)
+  expect_same_when_reopened(Site { ..site, plan: Plan { ..site.plan, crews } }.records())
+}
+
+test "the slowest replays aren't too long to open again" {
+  site = sites.numbered(each(1..=40))
+  var crews = [CrewPlan { start: plans.latest_start, days_per_floor: plans.slowest_pace }; 6]
+  crews[0].start = 0
+  expect refusal_of(Site { ..site, plan: Plan { ..site.plan, crews } }.records().write()) is none
 }

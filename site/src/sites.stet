@@ -1,9 +1,15 @@
 // The made-up building sites that the page can open.
 import random
+import ./calendar
 import ./plans { CrewPlan, Pace, Plan, Setback, StartDay }
+import ./records { Records }
 import ./trades { Trade }
 
 pub data Site { name: Text, story: Text, plan: Plan }
+
+pub fn Site.records(self) -> Records {
+  Records { name: @name, dates: calendar.made_up, logs: @plan.records() }
+}
 
 fn crew(start: StartDay, days_per_floor: Pace) -> CrewPlan { CrewPlan { start, days_per_floor } }
 

@@ -38,3 +38,9 @@ pub fn bar_parts(tab: BrowserTab, bar: Str, full: Int) -> Text {
   days = tab.bounding_boxes(css("{bar} > span")).map(part => (part.width / day_width).to_fixed(0))
   days.filter(count => count != "0").join(" ")
 }
+
+// Presses "Save records", and gives the text of the file.
+pub fn saved_text(tab: BrowserTab) -> Text {
+  tab.click("Save records")
+  (tab.downloads().last() else panic("nothing was downloaded")).text()
+}
