@@ -1,10 +1,9 @@
 // The brushed floors and weeks, and the findings for them.
-import ./calendar
 import ./choices { Axes, Choice, Drag }
 import ./findings { Findings }
 import ./job
 import ./pace { Standings }
-import ./regions { Place, Region }
+import ./regions { Place }
 
 var settled = Choice {}
 
@@ -17,7 +16,7 @@ pub live floors = choices.fitted(@choice.floors, job.floor_count)
 pub live weeks = choices.fitted(@choice.weeks, job.week_count)
 pub live is_whole = @floors.size() == job.floor_count and @weeks.size() == job.week_count
 pub live is_dragging = @drag is not none
-pub live region = Region { floors: @floors, days: calendar.days_of(@weeks) }
+pub live region = job.region_of(@floors, @weeks)
 pub live found = Findings(job.shown, @region)
 pub live standings = Standings(job.shown, @floors)
 

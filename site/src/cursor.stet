@@ -10,7 +10,7 @@ var chosen_day: Day? = none
 var pointer: Place? = none
 pub var is_playing = false
 
-live last_day = job.day_count - 1
+pub live last_day = job.shown.day_count - 1
 
 // Until a day is chosen, it's the middle of the job, when there's the most to see.
 pub live resting_day: Day = min(@chosen_day else job.day_count / 2, @last_day)

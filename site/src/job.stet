@@ -2,6 +2,8 @@
 import ./calendar
 import ./findings { Findings }
 import ./plans { CrewPlan, Plan }
+import ./progress
+import ./regions { Region, Span }
 import ./sites { Site }
 import ./survey { Survey }
 import ./tallies
@@ -27,7 +29,7 @@ pub live duration = plans.duration(@logs)
 // The chart never shrinks below the records, so that a quicker replay is seen to end sooner.
 pub live week_count = calendar.weeks_to_cover(max(@duration, @recorded.day_count))
 pub live day_count = @week_count * calendar.days_in_week
-pub live shown = Survey(@logs, @day_count)
+pub live shown = progress.survey_so_far(@logs, @day_count)
 pub live spells = @shown.spells()
 pub live overall = Findings(@shown, tallies.whole(@shown))
 
@@ -40,6 +42,11 @@ pub fn change_crews(crews: [CrewPlan; 6]) { @changed_plan = Plan { ..@plan, crew
 pub fn keep_one_beat() { @changed_plan = @plan.on_one_beat() }
 
 pub fn end_replay() { @changed_plan = none }
+
+// The chart has whole weeks, but the count may end partway through the last.
+pub fn region_of(floors: Span, weeks: Span) -> Region {
+  Region { floors, days: calendar.days_of(weeks).before(@shown.day_count) }
+}
 
 // These give a place on the chart as a percentage of its width or its height.
 pub fn across(days: Int) -> F64 { 100.0 * F64(days) / F64(@day_count) }

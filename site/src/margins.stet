@@ -1,16 +1,15 @@
 // The bars along the plot's edges. Each floor's counts the brushed weeks, and each week's counts
 // the brushed floors.
 import ./brush
-import ./calendar
 import ./causes
 import ./job
-import ./regions { Region, Span }
+import ./regions { Span }
 import ./surface { Surface }
 import ./tallies { FloorTally }
 import ./words
 
 fn tally_of(floors: Span, weeks: Span) -> FloorTally {
-  tallies.floor_tally(job.shown, Region { floors, days: calendar.days_of(weeks) })
+  tallies.floor_tally(job.shown, job.region_of(floors, weeks))
 }
 
 fn most_empty(counts: [FloorTally]) -> Int { counts.map(tally => tally.empty()).max() else 0 }

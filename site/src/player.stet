@@ -16,7 +16,8 @@ pub view Player() {
     aria-label="Day"
     aria-valuetext={job.dates.day_name(cursor.resting_day)}
     min="0"
-    max={job.day_count - 1}
+    max={cursor.last_day}
+    style.--reach={F64(job.shown.day_count) / F64(job.day_count)}
     value={cursor.resting_day}
     on.input={cursor.choose(value)}
   />

@@ -16,6 +16,13 @@ pub fn Span.size(self) -> Size { @end - @first }
 
 pub fn Span.has(self, number: Int) -> Bool { @first <= number < @end }
 
+pub fn Span.before(self, limit: Size) -> Span {
+  claim every number: Int { result.has(number) == (@has(number) and number < limit) }
+  claim result.end <= limit
+
+  Span { first: min(@first, limit), end: min(@end, limit) }
+}
+
 pub data Region { floors: Span, days: Span }
 
 // One day on one floor.

@@ -1,0 +1,34 @@
+// How far a job has got, and where its count ends.
+import ./floors { FloorLog, is_marked_done }
+import ./plans
+import ./survey { Survey }
+import ./trades { Trade }
+
+pub fn floors_done(logs: [FloorLog]) -> Size {
+  claim result == logs.count(log => every trade: Trade { is_marked_done(log, trade) })
+
+  logs.count(log => Trade.all.all(trade => log.is_finished_by(trade)))
+}
+
+// The latest record ends the count. But a tower that's all done and dry by then has nothing more to
+// count, so it can stand finished for the rest of the chart's days.
+pub fn survey_so_far(logs: [FloorLog], chart_days: Size) -> Survey {
+  claim result.logs == logs
+  claim every log in logs {
+    every visit in log.visits { visit.day < result.day_count }
+  }
+
+  // No floor-day or crew-day after the latest record can be counted, or blamed on anyone.
+  claim every day in 0..result.day_count {
+    if every log in logs {
+      every visit in log.visits { visit.day < day }
+    } {
+      (every row in result.rows { row[day] == :done })
+        and (every row in result.crew_rows { row[day] is (:finished | :not_started) })
+    }
+  }
+
+  recorded_days = plans.duration(logs)
+  is_over = logs.all(log => log.status(recorded_days) == :done)
+  Survey(logs, if is_over { max(chart_days, recorded_days) } else { recorded_days })
+}
