@@ -9,7 +9,7 @@ pub view LineLabels() {
   var width: Size = 0
   var gap: Size = 0
 
-  live roof_days = Trade.all.map(trade => lines.day_at_top(job.spells, trade))
+  live roof_days = Trade.all.map(trade => lines.tip(job.shown.logs, trade)?.day else panic("every trade works on every floor"))
   live ends = @roof_days.map(day => day * @width / job.day_count)
   live places = lines.spread(@ends, @gap, @width)
 

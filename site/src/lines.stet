@@ -1,33 +1,37 @@
 // The shape of a trade's line. It crosses a floor from bottom to top over the days worked there.
-import ./survey { Spell }
+import ./floors { FloorLog }
 import ./trades { Trade }
 
 pub data Point { day: Int, height: F64 }
 pub data Stroke { from: Point, to: Point }
 
-// A stroke for each unbroken stay on a floor, in order of time. `spells` are a whole survey's.
-pub fn climb(spells: [Spell], trade: Trade) -> List<Stroke> {
-  stays = spells.filter(spell => spell.status == :working(trade))
-  strokes = stays.map(stay => {
-    on_floor = stays.filter(other => other.floor == stay.floor)
-    needed = F64(on_floor.sum(other => other.days))
-    done = on_floor.filter(other => other.first_day < stay.first_day).sum(other => other.days)
-    Stroke {
-      from: Point { day: stay.first_day, height: F64(stay.floor) + F64(done) / needed },
-      to: Point {
-        day: stay.first_day + stay.days,
-        height: F64(stay.floor) + F64(done + stay.days) / needed,
-      },
+// A stroke for each unbroken stay on a floor, in order of time. It's drawn from the records, since
+// a floor's status hides the later of two trades.
+pub fn climb(logs: [FloorLog], trade: Trade) -> List<Stroke> {
+  var strokes = List<Stroke>()
+  for floor, log in logs {
+    days = Set.of(log.days_worked(trade)).keys().sorted()
+
+    // A floor that isn't finished needs at least one more day, so the line stops short of its top.
+    needed = F64(days.size) + (if log.is_finished_by(trade) { 0.0 } else { 1.0 })
+    var first = 0
+    for index, day in days {
+      if days.get(index + 1) == day + 1 { continue }
+      strokes.push(Stroke {
+        from: Point { day: days[first], height: F64(floor) + F64(first) / needed },
+        to: Point { day: day + 1, height: F64(floor) + F64(index + 1) / needed },
+      })
+
+      first = index + 1
     }
-  })
+  }
 
   strokes.sorted_by(stroke => stroke.from.day)
 }
 
-pub fn day_at_top(spells: [Spell], trade: Trade) -> Int {
-  highest = climb(spells, trade).max_by(stroke => stroke.to.height)
-    else panic("every trade works on every floor")
-  highest.to.day
+// The highest point of a trade's line. A trade with no records has no line.
+pub fn tip(logs: [FloorLog], trade: Trade) -> Point? {
+  climb(logs, trade).max_by(stroke => stroke.to.height)?.to
 }
 
 // Where to put the names of lines that end at `ends`, from left to right. A name moves right to

@@ -23,7 +23,7 @@ pub view Plot() {
       aria-label="Each trade's climb through the floors, week by week"
     >
       if job.is_replay { <RecordedLines/> }
-      for trade in Trade.all { <Line spells={job.spells} trade={trade}/> }
+      for trade in Trade.all { <Line trade={trade}/> }
     </svg>
     <LineLabels/>
     if not brush.is_whole { <BrushFrame/> }
@@ -85,8 +85,8 @@ view Shading(spell: Spell) {
   }
 }
 
-view Line(spells: List<Spell>, trade: Trade) {
-  live strokes = lines.climb(spells, trade)
+view Line(trade: Trade) {
+  live strokes = lines.climb(job.shown.logs, trade)
 
   <g data-trade={trade.name} class.dim={spotlight.dims_line(trade)}>
     <path class="break" d={lines.path(lines.breaks(@strokes))}/>
@@ -95,9 +95,7 @@ view Line(spells: List<Spell>, trade: Trade) {
 }
 
 view RecordedLines() {
-  live spells = job.recorded.spells()
-
   for trade in Trade.all {
-    <path class="recorded" data-trade={trade.name} d={lines.path(lines.climb(@spells, trade))}/>
+    <path class="recorded" data-trade={trade.name} d={lines.path(lines.climb(job.recorded.logs, trade))}/>
   }
 }
