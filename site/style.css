@@ -52,7 +52,7 @@ main {
 
 .headline { margin: 0 }
 .headline h2 { margin: 0; font-size: clamp(1.25rem, 2.3vw, 2rem); font-weight: 400; line-height: 1.25 }
-.headline p { margin: 0.15rem 0 0 }
+.headline p { margin: 0.15rem 0 0; overflow-wrap: anywhere }
 
 .headline mark {
   padding: 0 0.2em;
@@ -113,6 +113,7 @@ main {
 @media (width < 40rem) {
   main { padding: 0.75rem 0.6rem 2rem }
   .panel { padding: 0.75rem }
+  .masthead .segmented { display: flex; flex-wrap: wrap; max-width: 100% }
   .masthead .segmented button { padding-inline: 0.5rem; font-size: 0.8rem }
 }
 

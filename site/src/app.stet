@@ -9,18 +9,43 @@ import ./cursor
 import ./empty_rooms { EmptyRooms }
 import ./job
 import ./method { Method }
+import ./my_records
+import ./records_form { RecordsForm }
 import ./sites
 import ./spotlight
 import ./verdict { Verdict }
 import ./what_if { WhatIf }
 import ./words
 
-fn open_site(number: Int) {
-  if number == job.site_number { return }
-  job.open(number)
+var is_editing = false
+
+fn start_afresh() {
+  @is_editing = false
   brush.clear()
   cursor.reset()
   spotlight.clear()
+}
+
+fn open_site(number: Int) {
+  if job.is_open(number) { return }
+  job.open(number)
+  start_afresh()
+}
+
+fn open_mine() {
+  if job.is_mine { return }
+  job.open_mine()
+  start_afresh()
+}
+
+fn edit_records() {
+  @is_editing = true
+  Window.focus("records")
+}
+
+fn stop_editing() {
+  @is_editing = false
+  Window.focus("edit-records")
 }
 
 fn open_random_site() { open_site(100 + Random.below(9900)) }
@@ -41,21 +66,36 @@ view Page() {
     <header class="masthead">
       <h1>"Floors Waiting for Trades"</h1>
       <SitePicker/>
-      <button class="small" on.click={save_records()}>
+      <button class="small" disabled={job.needs_records} on.click={save_records()}>
         <Icon name={icons.download}/> "Save records"
       </button>
     </header>
-    <Headline/>
-    <div class="board">
-      <section class="panel" id="chart" aria-label="Chart"><Chart/></section>
-      <section class="panel" aria-label="Findings"><SidePanel/></section>
-      <section class="panel" aria-label="Who was blocked"><CrewDays/></section>
-      <section class="panel" aria-label="Daily record"><DailyRecord/></section>
-    </div>
-    <section class="panel" aria-label="Where rooms stood empty"><EmptyRooms/></section>
+    if @is_editing or job.needs_records {
+      <section class="panel" aria-label="Your records">
+        <RecordsForm
+          on.open={
+            start_afresh()
+            stop_editing()
+          }
+          on.cancel={stop_editing()}
+        />
+      </section>
+    }
+    if not job.needs_records { <Dashboard/> }
     <Method/>
     <tooltips.Tooltips/>
   </main>
+}
+
+view Dashboard() {
+  <Headline/>
+  <div class="board">
+    <section class="panel" id="chart" aria-label="Chart"><Chart/></section>
+    <section class="panel" aria-label="Findings"><SidePanel/></section>
+    <section class="panel" aria-label="Who was blocked"><CrewDays/></section>
+    <section class="panel" aria-label="Daily record"><DailyRecord/></section>
+  </div>
+  <section class="panel" aria-label="Where rooms stood empty"><EmptyRooms/></section>
 }
 
 view Headline() {
@@ -68,7 +108,9 @@ view Headline() {
       "The crews worked " <b>{@busy}</b> " of their days. The floors stood empty for "
       <mark>{@empty}</mark> " of theirs."
     </h2>
-    if job.is_replay {
+    if job.is_mine {
+      <AboutMyRecords/>
+    } else if job.is_replay {
       <p>
         "This is a replay of {job.site.name} with your changes. The thin lines are what was recorded. "
         <button class="link" on.click={job.end_replay()}>"Back to the records"</button>
@@ -79,16 +121,32 @@ view Headline() {
   </hgroup>
 }
 
+view AboutMyRecords() {
+  <p>
+    "{job.records.name} is a tower of {job.floor_count.with_noun("floor", "floors")}, from your own records. "
+    <button class="link" id="edit-records" on.click={edit_records()}>"Edit records"</button>
+  </p>
+  if my_records.is_unsaved {
+    <p class="alert warning" role="alert">
+      "This browser couldn't keep these records, so a reload will lose them. Use “Save records” to keep a copy."
+    </p>
+  }
+}
+
 view SitePicker() {
   <div class="segmented" role="group" aria-label="Site">
     for index, site in sites.samples key index {
-      <button aria-pressed={job.site_number == index + 1} on.click={open_site(index + 1)}>
+      <button aria-pressed={job.is_open(index + 1)} on.click={open_site(index + 1)}>
         {site.name}
       </button>
     }
-    <button aria-pressed={job.site_number > sites.samples.size} on.click={open_random_site()}>
+    <button
+      aria-pressed={not job.is_mine and job.site_number > sites.samples.size}
+      on.click={open_random_site()}
+    >
       <Icon name={icons.dices}/> "Random"
     </button>
+    <button aria-pressed={job.is_mine} on.click={open_mine()}>"My records"</button>
   </div>
 }
 

@@ -54,7 +54,7 @@ pub view EmptyRooms() {
   )
 
   task return_to_first_page {
-    restart on job.site_number, job.plan, brush.region
+    restart on job.records, job.plan, brush.region
 
     @query = @query.with_page(1)
   }

@@ -1,6 +1,8 @@
-// The site that's open, and the survey of its records or of a replay with changed crews.
+// The site that's open, and the survey of its records or of a replay with changed crews. The
+// foreman's own records stand in for the made-up site while they're chosen.
 import ./calendar
 import ./findings { Findings }
+import ./my_records
 import ./plans { CrewPlan, Plan }
 import ./progress
 import ./regions { Region, Span }
@@ -10,10 +12,10 @@ import ./tallies
 import ./trades { Trade }
 
 pub var site_number = 1
+pub var is_mine = false
 var changed_plan: Plan? = none
 
 pub live site = sites.numbered(@site_number)
-pub live floor_count = @site.plan.floor_count
 pub live plan = @changed_plan else @site.plan
 pub live is_replay = @plan != @site.plan
 
@@ -21,19 +23,29 @@ live recorded_logs = @site.plan.records()
 pub live recorded = Survey(@recorded_logs, plans.duration(@recorded_logs))
 pub live recorded_overall = Findings(@recorded, tallies.whole(@recorded))
 
-pub live records = Site { ..@site, plan: @plan }.records()
+live own_records = if @is_mine { my_records.kept } else { none }
+pub live needs_records = @is_mine and @own_records is none
+
+pub live records = @own_records else Site { ..@site, plan: @plan }.records()
 pub live dates = @records.dates
 live logs = @records.logs
+pub live floor_count = @logs.size
+pub live floors_done = progress.floors_done(@logs)
+pub live is_under_way = @floors_done < @floor_count
 pub live duration = plans.duration(@logs)
 
 // The chart never shrinks below the records, so that a quicker replay is seen to end sooner.
-pub live week_count = calendar.weeks_to_cover(max(@duration, @recorded.day_count))
+pub live week_count = calendar.weeks_to_cover(if @is_replay { max(@duration, @recorded.day_count) } else { @duration })
 pub live day_count = @week_count * calendar.days_in_week
 pub live shown = progress.survey_so_far(@logs, @day_count)
 pub live spells = @shown.spells()
 pub live overall = Findings(@shown, tallies.whole(@shown))
 
-pub fn open(number: Int) { (@site_number, @changed_plan) = (number, none) }
+pub fn open(number: Int) { (@site_number, @is_mine, @changed_plan) = (number, false, none) }
+
+pub fn open_mine() { (@is_mine, @changed_plan) = (true, none) }
+
+pub fn is_open(number: Int) -> Bool { not @is_mine and @site_number == number }
 
 pub fn change_crew(trade: Trade, crew: CrewPlan) { @changed_plan = @plan.with_crew(trade, crew) }
 

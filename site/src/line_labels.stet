@@ -9,7 +9,8 @@ pub view LineLabels() {
   var width: Size = 0
   var gap: Size = 0
 
-  live roof_days = Trade.all.map(trade => lines.tip(job.shown.logs, trade)?.day else panic("every trade works on every floor"))
+  live named = Trade.all.filter_map(trade => (trade, (try lines.tip(job.shown.logs, trade)).day))
+  live roof_days = @named.map(it => it.1)
   live ends = @roof_days.map(day => day * @width / job.day_count)
   live places = lines.spread(@ends, @gap, @width)
 
@@ -19,7 +20,7 @@ pub view LineLabels() {
   }
 
   <div class="line-labels" on.mount={measure(element)}>
-    for index, trade in Trade.all key trade {
+    for index, (trade, _) in @named key trade {
       <LineLabel trade={trade} day={@roof_days[index]} shift={@places[index] - @ends[index]}/>
     }
   </div>

@@ -10,6 +10,19 @@ pub fn open_linden_court() -> BrowserTab {
   tab
 }
 
+pub fn open_records(text: Str) -> BrowserTab {
+  tab = open_tab("/?site=mine")
+  submit_records(tab, text)
+  tab
+}
+
+pub fn submit_records(tab: BrowserTab, text: Str) {
+  if not tab.is_visible("Open records") { tab.click("Edit records") }
+  tab.type("Records", "")
+  tab.paste("Records", text)
+  tab.click("Open records")
+}
+
 // Points at the middle of one of Linden Court's days, on a floor that's counted from 1.
 pub fn point(tab: BrowserTab, surface: Str, floor: Int, day: Int) {
   box = tab.bounding_box(css(surface))

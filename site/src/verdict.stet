@@ -3,6 +3,7 @@
 import ./brush
 import ./causes { Cause }
 import ./findings { Holdup }
+import ./job
 import ./spotlight
 import ./tallies { FloorTally }
 import ./words
@@ -24,7 +25,11 @@ view WhoSetThePace() {
     <h2 data-trade={if @setters.size == 1 { @setters[0].trade.name }}>
       {words.pace_verdict(brush.standings)}
     </h2>
-    <p>{words.pace_evidence(brush.standings)}</p>
+    if job.is_under_way {
+      <p>{words.pace_evidence_so_far(brush.standings)}</p>
+    } else {
+      <p>{words.pace_evidence(brush.standings)}</p>
+    }
   </div>
 }
 

@@ -6,6 +6,16 @@ import ./trades { Trade }
 import ./words
 
 pub view WhatIf() {
+  if job.is_mine {
+    <p class="what-if">
+      "Replays need a made-up site. Records say what each crew did, and not what it would have done at another pace or start."
+    </p>
+  } else {
+    <Replay/>
+  }
+}
+
+view Replay() {
   <div class="what-if">
     <p>"Change a crew, and the whole job is replayed with the same mishaps."</p>
     <div>

@@ -2,6 +2,7 @@
 import ./crews { CrewStatus }
 import ./findings { Holdup }
 import ./pace { OwnDays, Standings }
+import ./records { Fault, Refusal }
 import ./regions { Place, Span }
 import ./survey { Survey }
 import ./tallies { CrewTally }
@@ -40,7 +41,7 @@ pub fn region_name(floors: Span, weeks: Span) -> Text {
   "{span_name("floor", floors)}, {span_name("week", weeks)}"
 }
 
-fn trade_names(named: [Trade]) -> Text { listed(named.map(trade => "{trade.label}")) }
+pub fn trade_names(named: [Trade]) -> Text { listed(named.map(trade => "{trade.label}")) }
 
 pub fn pace_verdict(standings: Standings) -> Text {
   if standings.is_too_early() { return "Too early to say who set the pace" }
@@ -173,4 +174,26 @@ pub fn crew_summary(crew: CrewTally, is_whole_job: Bool) -> Text {
   // Only the sentence's first figure says that these are days.
   spent[0] = "{days(stops[0].0)} {stops[0].1}"
   "Did no work here, and spent {listed(spent)}."
+}
+
+pub fn refusal(why: Refusal) -> Text {
+  match why {
+    :bad_line(line, fault) => "Line {line} {fault_in_line(fault)}."
+    :no_records => "There are no records here. After the site's name and floors, give a line for each day's work."
+    :too_long(weeks, earliest, latest) =>
+      "These records are too long. From the date on line {earliest} to the one on line {latest} is {weeks.with_commas()} weeks, and the most is {records.most_weeks}."
+  }
+}
+
+fn fault_in_line(fault: Fault) -> Text {
+  match fault {
+    :malformed_heading => "should be the site's name and its floors, as in “Elm Wharf,4”"
+    :impossible_tower => "should give the tower from 1 to {records.most_floors} floors"
+    :malformed => "should be “date,floor,trade” or “date,floor,trade,done”"
+    :unknown_trade => "has an unknown trade. The trades are {trade_names(Trade.all)}"
+    :outside_tower(count) => "has a floor outside the tower, which has {count.with_noun("floor", "floors")}"
+    :impossible_date => "has an impossible date. Write the year, month and day, as in 2026-09-07"
+    :weekend => "is dated on a weekend, and only Monday to Friday are counted"
+    :after_done(line) => "is dated after that trade was done on that floor, on line {line}"
+  }
 }

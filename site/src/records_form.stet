@@ -1,0 +1,81 @@
+// Where the foreman pastes his records, chooses a file of them, or corrects them.
+import icons { Icon }
+import uploads
+import extra/code_view
+import ./my_records
+import ./trades { Trade }
+import ./words
+
+const example = """
+  Elm Wharf,4
+  2026-09-07,1,Concrete
+  2026-09-08,1,Concrete,done
+  2026-09-09,2,Concrete
+  2026-09-10,2,Concrete,done
+  2026-09-16,1,Wiring
+  2026-09-18,1,Wiring,done
+  2026-09-21,3,Concrete
+  """
+
+pub view RecordsForm(on.open, on.cancel) {
+  var draft = my_records.text
+  var problem: Text? = none
+
+  fn open_draft() {
+    my_records.keep(@draft) catch refusal {
+      @problem = words.refusal(refusal)
+      return
+    }
+
+    on.open()
+  }
+
+  action open_file(file: File) {
+    restart if running
+
+    if await Files.read_text(file) is some(text) {
+      @draft = text
+      open_draft()
+    } else {
+      @problem = "That file couldn't be read as text. Save it as CSV, in UTF-8."
+    }
+  }
+
+  <form class="records-form" on.submit={open_draft()}>
+    <uploads.DropZone on.files={if value.first() is some(file) { open_file(file) }}>
+      <h2>"Paste your records, or choose a file"</h2>
+      // Escape frees the Tab key here, so it mustn't clear the brush too.
+      <div on.keydown.escape={event.stop_propagation()}>
+        <code_view.CodeField id="records" aria-label="Records" value={edit @draft}/>
+      </div>
+      if @problem is some(problem) { <p class="alert danger" role="alert">{problem}</p> }
+      <div class="row">
+        <button class="primary">"Open records"</button>
+        <uploads.FileButton
+          accept=".csv,.txt,text/csv,text/plain"
+          multiple={false}
+          on.files={if value.first() is some(file) { open_file(file) }}
+        >
+          <Icon name={icons.file_up}/> "Choose a file"
+        </uploads.FileButton>
+        if my_records.kept is not none {
+          <button type="button" class="ghost" on.click={on.cancel()}>"Cancel"</button>
+        }
+      </div>
+    </uploads.DropZone>
+    <Example/>
+  </form>
+}
+
+view Example() {
+  <aside>
+    <h3>"Example"</h3>
+    <pre>{example}</pre>
+    <p>
+      "The first line is the site's name and its floors. Each other line is a date, a floor and a trade, with "
+      <code>",done"</code> " on the day that the trade finished that floor."
+    </p>
+    <p>"The trades are {words.trade_names(Trade.all)}."</p>
+    <p>"Your records stay in this browser, and aren't sent anywhere."</p>
+  </aside>
+}
