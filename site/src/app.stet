@@ -3,6 +3,7 @@ import widgets/tabs
 import widgets/tooltips
 import ./address
 import ./brush
+import ./calendar
 import ./chart { Chart }
 import ./crew_days { CrewDays, DailyRecord }
 import ./cursor
@@ -122,10 +123,19 @@ view Headline() {
 }
 
 view AboutMyRecords() {
+  live floors = job.floor_count.with_noun("floor", "floors")
+
   <p>
-    "{job.records.name} is a tower of {job.floor_count.with_noun("floor", "floors")}, from your own records. "
+    "{job.records.name} is a tower of {@floors}, from your own records. "
     <button class="link" id="edit-records" on.click={edit_records()}>"Edit records"</button>
   </p>
+  if job.is_under_way {
+    latest = job.duration - 1
+    <p class="under-way">
+      <span class="badge warning">"Under way"</span>
+      " Counted up to {job.dates.day_name(latest)}, in week {calendar.week_of(latest) + 1}, with {job.floors_done} of {@floors} done."
+    </p>
+  }
   if my_records.is_unsaved {
     <p class="alert warning" role="alert">
       "This browser couldn't keep these records, so a reload will lose them. Use “Save records” to keep a copy."

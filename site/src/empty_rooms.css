@@ -2,9 +2,12 @@
   --fill: var(--ready);
 
   display: grid;
-  grid-template-columns: 1.75rem clamp(1.5rem, 20vw, 20rem);
+  grid-template-columns: var(--number-width, 1.75rem) clamp(1.5rem, 20vw, 20rem);
   align-items: center;
 }
+
+.length.roomy { --number-width: 4.5rem }
+.length small { color: var(--muted-foreground) }
 
 /* Its numbers are drawn as names, dates and bars, which read best from the left. */
 .waits :global(th), .waits :global(td) { text-align: left }

@@ -74,7 +74,7 @@ pub view EmptyRooms() {
       match field {
         "floor" => <button class="link" on.click={show_on_chart(wait)}>"Floor {wait.floor}"</button>
         "from" => "{job.dates.day_name(wait.from)}"
-        "days" => <Length days={wait.days} longest={@longest}/>
+        "days" => <Length wait={wait} longest={@longest}/>
         "trade" => <span class="trade-name" data-trade={wait.trade.lower_ascii()}>
           {wait.trade}
         </span>
@@ -85,9 +85,12 @@ pub view EmptyRooms() {
   <data_table.Footer table={@table}/>
 }
 
-view Length(days: Int, longest: Int) {
-  <span class="length">
-    "{days}"
-    <span class="bar"><span style.width="{words.share(days, longest)}%"></span></span>
+view Length(wait: Wait, longest: Int) {
+  <span class="length" class.roomy={job.is_under_way}>
+    <span>
+      "{wait.days}"
+      if job.is_under_way and wait.from + wait.days == job.duration { <small>" so far"</small> }
+    </span>
+    <span class="bar"><span style.width="{words.share(wait.days, longest)}%"></span></span>
   </span>
 }

@@ -35,13 +35,17 @@ pub live is_under_way = @floors_done < @floor_count
 pub live duration = plans.duration(@logs)
 
 // The chart never shrinks below the records, so that a quicker replay is seen to end sooner.
-pub live week_count = calendar.weeks_to_cover(if @is_replay { max(@duration, @recorded.day_count) } else { @duration })
+pub live week_count =
+  calendar.weeks_to_cover(if @is_replay { max(@duration, @recorded.day_count) } else { @duration })
+
 pub live day_count = @week_count * calendar.days_in_week
 pub live shown = progress.survey_so_far(@logs, @day_count)
 pub live spells = @shown.spells()
 pub live overall = Findings(@shown, tallies.whole(@shown))
 
-pub fn open(number: Int) { (@site_number, @is_mine, @changed_plan) = (number, false, none) }
+pub fn open(number: Int) {
+  (@site_number, @is_mine, @changed_plan) = (number, false, none)
+}
 
 pub fn open_mine() { (@is_mine, @changed_plan) = (true, none) }
 

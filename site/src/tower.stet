@@ -10,7 +10,7 @@ import ./surface { Surface }
 
 pub view Tower() {
   live statuses = job.shown.rows.map(row => row[cursor.day])
-  live built = @statuses.count(status => status != :unbuilt)
+  live built = (@statuses.find_last_where(status => status != :unbuilt) else -1) + 1
 
   <div class="tower">
     for floor, status in @statuses key floor { <Storey floor={floor} status={status}/> }
