@@ -2,6 +2,9 @@ import random
 import test_tabs { BrowserTab, css, open_tab }
 import ./links
 import ./plans { CrewPlan }
+import ./sketches { quay_lane }
+import ./steps { open_records }
+import ./trades { Trade }
 
 with test_tabs
 
@@ -51,4 +54,44 @@ test "a name that has had to move has a stem from its own line's end" {
   // The concreters start on day 100, and reach the roof after 178 more of the chart's 335.
   expect (stem.x + stem.width - plot.x - 278.0 / 335.0 * plot.width).abs() < 1.0
   expect stem.width > 20.0 and (name.x + name.width / 2.0 - stem.x).abs() < 1.0
+}
+
+// The chart has 20 days and 3 floors.
+test "a line that stops short of the roof is named where it stops" {
+  tab = open_records(quay_lane)
+  expect tab.texts(css(".tip-label")) == ["Plaster", "Wiring", "Concrete"]
+  expect tab.count(css(".line-label")) == 0
+  plot = tab.bounding_box(css(".lines"))
+  for (trade, day, height) in [
+    ("concrete", 16.0, 2.5), ("wiring", 12.0, 1.5), ("plaster", 14.0, 1.0),
+  ] {
+    name = tab.bounding_box(css("[data-trade={trade}] > .tip-label"))
+    expect (name.x + name.width + 10.0 - plot.x - day / 20.0 * plot.width).abs() < 2.0
+    expect (name.y + name.height / 2.0 - plot.y - (3.0 - height) / 3.0 * plot.height).abs() < 2.0
+  }
+}
+
+test "six lines that stop at one point can all be read, in any corner of the chart" {
+  set_time_limit(120s)
+  (date, floor) =
+    each(("2026-03-02", "1"), ("2026-03-13", "1"), ("2026-03-06", "40"), ("2026-03-09", "40"))
+  lines = Trade.all.map(trade => "{date},{floor},{trade.label}")
+  tab = open_records("Stack,40\n2026-03-02,1,Concrete\n2026-03-13,1,Joinery\n{lines.join("\n")}")
+  for width in [1400, 640, 320] {
+    tab.resize(width, 800)
+    (plot, names) = (tab.bounding_box(css(".lines")), tab.bounding_boxes(css(".tip-label")))
+    expect names.size == 6
+    for index, name in names {
+      expect names[..index].all(other => not other.overlaps(name))
+      expect plot.x <= name.x and name.x + name.width <= plot.x + plot.width and plot.y <= name.y
+    }
+  }
+}
+
+test "names at the roof are in the order of their lines, even if that's out of sequence" {
+  tab = open_records(
+    "Hut,1\n2026-03-02,1,Paint,done\n2026-03-04,1,Concrete,done\n2026-03-05,1,Wiring"
+  )
+  expect tab.texts(css(".line-label")) == ["Paint", "Concrete"]
+    and tab.texts(css(".tip-label")) == ["Wiring"]
 }
