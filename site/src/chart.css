@@ -2,9 +2,12 @@
 .chart-heading small { color: var(--muted-foreground); font-size: 0.78rem }
 
 .chart {
+  /* A tall tower makes the chart taller, so that each floor has room for its number and its tag. */
+  --least-height: calc(var(--floors) * 1rem);
+
   display: grid;
   grid-template:
-    "tower    plot  floors" clamp(20rem, 100vh - 26rem, 29rem)
+    "tower    plot  floors" max(var(--least-height), clamp(20rem, 100vh - 26rem, 29rem))
     "captions weeks .     " 4.5rem
     "play     days  date  " 1.75rem
     / 7.5rem minmax(0, 1fr) 5.5rem;
@@ -18,7 +21,7 @@
 @media (width < 40rem) {
   .chart {
     grid-template:
-      "tower    plot " 21rem
+      "tower    plot " max(var(--least-height), 21rem)
       "captions weeks" 4rem
       "date     days " 2rem
       "play     .    " auto

@@ -1,5 +1,6 @@
 // Lays out the plot with its axes and its key.
 import ./causes
+import ./job
 import ./margins { FloorBars, WeekBars }
 import ./player { Player }
 import ./plot { Plot }
@@ -15,7 +16,7 @@ pub view Chart() {
     </ul>
     <small>"Drag across the chart to brush floors and weeks."</small>
   </div>
-  <div class="chart">
+  <div class="chart" style.--floors={job.floor_count}>
     <Tower/>
     <Plot/>
     <FloorBars/>

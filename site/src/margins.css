@@ -20,7 +20,7 @@ small, .count { color: var(--muted-foreground); font-size: 0.7rem; line-height: 
 
 .week-bars { grid-area: weeks; position: relative; display: flex; padding: 0.2rem 0 0.4rem }
 .week-bar { display: flex; flex: 1 1 0; flex-direction: column; min-width: 0 }
-.week-bar .parts { flex-direction: column-reverse; margin: 0 1px }
+.week-bar .parts { flex-direction: column-reverse; margin: 0 min(1px, 15%) }
 .week-bar .count { display: flex; justify-content: center; height: 1rem }
 
 @media (width < 40rem) {

@@ -13,7 +13,7 @@ import ./trades { Trade }
 import ./words
 
 pub view Plot() {
-  <div class="plot" style.--floors={job.floor_count} style.--weeks={job.week_count}>
+  <div class="plot" style.--weeks={job.week_count}>
     for i, spell in job.spells key i { <Shading spell={spell}/> }
     <svg
       class="lines"

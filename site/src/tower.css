@@ -59,3 +59,8 @@
 
 .crane rect { fill: var(--wall); stroke: none }
 .load { stroke: var(--wall); stroke-width: 0.8 }
+
+/* A phone's tower has room for the longest name, but not for the hat beside it. */
+@media (width < 40rem) {
+  .rooms :global(svg) { display: none }
+}
