@@ -1,5 +1,6 @@
 // A second way of counting, from each trade's first and last day on a floor. It shares no code with
-// the survey, and only suits records in which the trades kept their order.
+// the survey, and only suits a finished job in which the trades kept their order. walk.tests counts
+// the others.
 import ./crews { CrewStatus }
 import ./floors { FloorLog }
 import ./regions { Region, Span }

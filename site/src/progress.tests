@@ -1,4 +1,11 @@
+import random
+import time
+import ./pace { Standings }
+import ./plans { CrewPlan, Plan }
+import ./records
+import ./regions { Span }
 import ./sketches { floor_log }
+import ./walk { Line }
 
 const finished = "C....WP...S.....T.J"
 
@@ -15,4 +22,63 @@ test "the count ends with the latest record, on whichever floor" {
 test "a finished tower stands to the end of the chart, unless there's drying left to count" {
   expect survey_so_far([floor_log(finished)], 20).rows[0][18..] == [:working(:joinery), :done]
   expect survey_so_far([floor_log("C....WP...S.....J.T")], 20).day_count == 19
+}
+
+// A crowded job of five floors, cut off on some day. Some of its records are lost, and strays are
+// added, which can be out of sequence or finish a floor early.
+fn untidy_job(seed: Int) -> List<Line> {
+  var rng = random.new(seed), crews = [CrewPlan { start: 0, days_per_floor: 1 }; 6]
+  for edit crew in crews { crew.days_per_floor = rng.between(1, 5) }
+  var lines = [Line { day: rng.below(5), floor: 0, crew: 0, is_done: false }].list()
+  (latest, loss) = (rng.between(5, 90), [0.0, 0.02, 0.1][rng.below(3)])
+  for floor, log in Plan { floor_count: 5, crews, seed }.records() {
+    for visit in log.visits {
+      if visit.day > latest or rng.chance(loss) { continue }
+      lines.push(Line { day: visit.day, floor, crew: Int(visit.trade), is_done: visit.is_done })
+    }
+  }
+
+  for _ in 0..rng.below(12) {
+    (day, floor, crew) = (rng.below(latest), rng.below(5), rng.below(6))
+    lines.push(Line { day, floor, crew, is_done: rng.chance(0.3) })
+  }
+
+  rng.shuffle(edit lines)
+
+  // A record after its trade's `done` would be refused, as records.tests shows.
+  lines.filter(line => not lines.any(done => {
+    done.is_done and (done.floor, done.crew) == (line.floor, line.crew) and done.day < line.day
+  }))
+}
+
+// Its first Monday is in one year, and most of its days are in the next.
+fn open_lines(lines: [Line]) -> Survey {
+  var text = "Untidy Yard,5"
+  for line in lines {
+    date = time.Date { year: 2025, month: 12, day: 22 }.plus_days(line.day / 5 * 7 + line.day % 5)
+      else panic("it's only some weeks later")
+    text.add("\n{date},{line.floor + 1},{Trade.all[line.crew].name}")
+    if line.is_done { text.add(",done") }
+  }
+
+  opened = records.read(text) catch refusal { panic("it's refused as {refusal}") }
+  expect (records.read(opened.write()) catch _ { none }) == opened
+  survey_so_far(opened.logs, 0)
+}
+
+test "an untidy job is counted as a walk through its days counts it" (seed: Int, ends: [u8; 2]) {
+  lines = untidy_job(seed)
+  (tower, walked) = (open_lines(lines), walk.walk(lines, 5))
+  expect tower.rows == walked.floors and tower.crew_rows == walked.crews
+
+  floors = Span.between(ends[0] % 5, ends[1] % 5)
+  found = Standings(tower, floors)
+  setters = if found.is_too_early() { none } else { found.setters.map(crew => crew.trade) }
+  expect setters == walked.pace_setters(floors.first, floors.end)
+}
+
+test "later records change no status on a day that was counted" (seed: Int, last_day: u8) {
+  lines = untidy_job(seed)
+  before = open_lines(lines.filter(line => line.day <= 4 + last_day % 80))
+  expect before.rows == open_lines(lines).rows.map(row => row[..before.day_count].list())
 }
