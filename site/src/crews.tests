@@ -46,7 +46,7 @@ test "a crew on two floors spends its day on the lower" {
 
 test "a repeated record doesn't use up a crew's excuse" {
   var logs = [floor_log("C....WP...S"), floor_log(".C....WWWPPPP...S")]
-  logs[1].visits.push(floors.Visit { day: 12, trade: :plaster })
+  logs[1] = FloorLog(logs[1].visits + [floors.Visit { day: 12, trade: :plaster }])
   expect crew_status(logs, :screed, 11) == :blocked(1, :wiring)
 }
 
@@ -130,7 +130,7 @@ test "a crowded site agrees with the model on every crew's every day" (
 
 test "records that are repeated and out of order give the same answers" {
   logs = sites.numbered(each(3, 12)).plan.records()
-  jumbled = logs.map(log => FloorLog { visits: log.visits.reversed() + log.visits })
+  jumbled = logs.map(log => FloorLog(log.visits.reversed() + log.visits))
   for trade in Trade.all {
     for day in 0..plans.duration(logs) {
       expect crew_status(jumbled, trade, day) == crew_status(logs, trade, day)
@@ -140,6 +140,8 @@ test "records that are repeated and out of order give the same answers" {
 
 test "a record far in the future keeps the floor, and the blame, with its trade" {
   var logs = [floor_log("C....WP...S"), floor_log(".C....WWWpppp")]
-  logs[1].visits.push(floors.Visit { day: 1_000_000_000_000, trade: :plaster, is_done: true })
+  logs[1] = FloorLog(
+    logs[1].visits + [floors.Visit { day: 1_000_000_000_000, trade: :plaster, is_done: true }]
+  )
   expect crew_status(logs, :screed, each(11, 12, 13, 999_999_999_999)) == :blocked(1, :plaster)
 }

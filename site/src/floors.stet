@@ -7,8 +7,16 @@ pub type Day = Size
 // A daily record, which says that a crew spent the day on this floor, and whether it finished it.
 pub data Visit { day: Day, trade: Trade, is_done: Bool = false }
 
-// All of one floor's records, in any order.
-pub data FloorLog { visits: List<Visit> = [] }
+// All of one floor's records, in any order. The few that are marked done are also kept apart, since
+// they're looked through for every day of every wait.
+pub type FloorLog { pub readonly visits: List<Visit>, finishes: List<Visit> }
+  claim @finishes == @visits.filter(visit => visit.is_done)
+
+pub fn FloorLog.new(visits: [Visit]) -> FloorLog {
+  claim result.visits == visits
+
+  FloorLog { visits, finishes: visits.filter(visit => visit.is_done) }
+}
 
 // Who may work on a floor. If it stands empty, only the trade that it's open to can be blamed.
 pub type Turn = open_to(Trade) | drying(Trade) | done
@@ -93,19 +101,17 @@ pub fn FloorLog.began_before(self, trade: Trade, day: Day) -> Bool {
 pub fn FloorLog.finished_before(self, trade: Trade, day: Day) -> Bool {
   claim result == has_finished(self, trade, day)
 
-  @visits.any(visit => visit.trade == trade and visit.is_done and visit.day < day)
+  @finishes.any(visit => visit.trade == trade and visit.day < day)
 }
 
 pub fn FloorLog.is_finished_by(self, trade: Trade) -> Bool {
   claim result == is_marked_done(self, trade)
 
-  @visits.any(visit => visit.trade == trade and visit.is_done)
+  @finishes.any(visit => visit.trade == trade)
 }
 
 fn FloorLog.is_drying(self, trade: Trade, day: Day) -> Bool {
-  @visits.any(
-    visit => visit.trade == trade and visit.is_done and 0 < day - visit.day <= trade.drying_days
-  )
+  @finishes.any(visit => visit.trade == trade and 0 < day - visit.day <= trade.drying_days)
 }
 
 pub fn FloorLog.turn(self, day: Day) -> Turn {

@@ -23,7 +23,7 @@ test "a pause in wet work is unfinished work, and drying starts after the last d
 }
 
 test "a floor with no records is never built" {
-  expect FloorLog {}.status(0) == :unbuilt and FloorLog {}.status(1_000_000) == :unbuilt
+  expect FloorLog([]).status(0) == :unbuilt and FloorLog([]).status(1_000_000) == :unbuilt
 }
 
 test "a trade that never came keeps the floor waiting" {
@@ -45,8 +45,8 @@ test "until a trade marks a floor done, it's left unfinished and doesn't dry" {
 
 test "two trades on a floor are shown as the earlier one" {
   visits = [Visit { day: 3, trade: :paint }, Visit { day: 3, trade: :wiring }]
-  expect FloorLog { visits }.status(3) == :working(:wiring)
-  expect FloorLog { visits: visits.reversed() }.status(3) == :working(:wiring)
+  expect FloorLog(visits).status(3) == :working(:wiring)
+  expect FloorLog(visits.reversed()).status(3) == :working(:wiring)
 }
 
 type EarlyDay = Int where 0 <= it <= 30
@@ -55,10 +55,7 @@ test "neither the order of the records nor any later ones change a day's status"
   visits: List<(EarlyDay, Trade, Bool)>,
   day: EarlyDay,
 ) {
-  log = FloorLog {
-    visits: visits.map(((on_day, trade, is_done)) => Visit { day: on_day, trade, is_done }),
-  }
-
-  expect FloorLog { visits: log.visits.reversed() }.status(day) == log.status(day)
-  expect FloorLog { visits: log.visits.filter(it => it.day <= day) }.status(day) == log.status(day)
+  log = FloorLog(visits.map(((on_day, trade, is_done)) => Visit { day: on_day, trade, is_done }))
+  expect FloorLog(log.visits.reversed()).status(day) == log.status(day)
+  expect FloorLog(log.visits.filter(it => it.day <= day)).status(day) == log.status(day)
 }

@@ -20,7 +20,7 @@ test "a trade that shared a floor with an earlier one still has its line" {
     floors.Visit { day: 0, trade: :wiring },
     floors.Visit { day: 0, trade: :paint, is_done: true },
   ]
-  expect path(climb([FloorLog { visits }], :paint)) == "M0,-0.00 L1,-1.00"
+  expect path(climb([FloorLog(visits)], :paint)) == "M0,-0.00 L1,-1.00"
 }
 
 test spread {

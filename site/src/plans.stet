@@ -75,7 +75,7 @@ type Progress {
   trade: Trade? = Trade.concrete,
   days_worked: Int = 0,
   open_from: Int = 0,
-  log: FloorLog = FloorLog {},
+  visits: List<Visit> = [],
 }
 
 fn Progress.is_open_to(self, trade: Trade, day: Day) -> Bool {
@@ -85,7 +85,7 @@ fn Progress.is_open_to(self, trade: Trade, day: Day) -> Bool {
 fn Progress.work(edit self, plan: Plan, floor: Floor, trade: Trade, day: Day) {
   @days_worked += 1
   days_left = plan.days_needed(trade, floor) - @days_worked
-  @log.visits.push(Visit { day, trade, is_done: days_left == 0 })
+  @visits.push(Visit { day, trade, is_done: days_left == 0 })
   if days_left == 1 { @open_from = day + 1 + plan.days_without_parts(trade, floor) }
   if days_left == 0 {
     @trade = Trade.all.get(Int(trade) + 1)
@@ -97,7 +97,7 @@ fn Progress.work(edit self, plan: Plan, floor: Floor, trade: Trade, day: Day) {
 // A crew stays where it was yesterday if it can, and otherwise takes the lowest floor open to it.
 fn next_floor(tower: [Progress], trade: Trade, day: Day) -> Floor? {
   stay = tower.find_where(
-    it => it.is_open_to(trade, day) and it.log.visits.last()?.day == day - 1 and it.days_worked > 0
+    it => it.is_open_to(trade, day) and it.visits.last()?.day == day - 1 and it.days_worked > 0
   )
   if stay is not none { stay } else { tower.find_where(it => it.is_open_to(trade, day)) }
 }
@@ -115,7 +115,7 @@ pub fn Plan.records(self) -> List<FloorLog> {
     day += 1
   }
 
-  tower.map(it => it.log)
+  tower.map(it => FloorLog(it.visits))
 }
 
 // How many days the records cover, up to and including the last day's work.

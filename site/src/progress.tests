@@ -82,3 +82,21 @@ test "later records change no status on a day that was counted" (seed: Int, last
   before = open_lines(lines.filter(line => line.day <= 4 + last_day % 80))
   expect before.rows == open_lines(lines).rows.map(row => row[..before.day_count].list())
 }
+
+// It has 40 floors and 104 weeks. The electricians wait a year for the concrete and then take a
+// year over every floor at once, so each day behind them is judged against the whole of that wait.
+test "the longest wait that the limits allow is counted in good time" {
+  var visits = List<floors.Visit>()
+  for day in 0..=250 {
+    visits.push(floors.Visit { day, trade: :concrete, is_done: day == 250 })
+  }
+
+  for day in 255..520 {
+    visits.push(floors.Visit { day, trade: :wiring, is_done: day == 519 })
+  }
+
+  early = Trade.all[1..].map(trade => floors.Visit { day: 0, trade })
+  tower = survey_so_far(List.filled(39, FloorLog(visits)) + [FloorLog(visits + early)], 520)
+  expect tower.crew_status(:joinery, 265) == :blocked(0, :wiring)
+  expect tower.crew_status(:joinery, 266) == :blocked(0, :concrete)
+}

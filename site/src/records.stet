@@ -112,7 +112,7 @@ fn logs_of(entries: [Entry], dates: Calendar, floor_count: Size) -> List<FloorLo
     if not is_repeat { visits.push(visit) }
   }
 
-  tower.map(visits => FloorLog { visits })
+  tower.map(visits => FloorLog(visits))
 }
 
 // The records are in order of date, floor and trade.

@@ -6,15 +6,15 @@ import ./trades { Trade }
 const letters = "CWPSTJ"
 
 pub fn floor_log(sketch: Str) -> FloorLog {
-  var log = FloorLog {}
+  var visits = List<Visit>()
   for day, letter in sketch.bytes {
     if (letters + letters.lower_ascii()).find(letter) is some(index) {
       is_done = index < letters.size and sketch.find_last(letter) == day
-      log.visits.push(Visit { day, trade: Trade.all[index % letters.size], is_done })
+      visits.push(Visit { day, trade: Trade.all[index % letters.size], is_done })
     }
   }
 
-  log
+  FloorLog(visits)
 }
 
 // A job that's under way, as a foreman would write it.

@@ -15,8 +15,8 @@ type EarlyDay = Int where 0 <= it < 20
 test "each day of each floor is in exactly one spell" (
   records: List<List<(EarlyDay, Trade, Bool)>>,
 ) {
-  logs = records.map(visits => FloorLog {
-    visits: visits.map(((day, trade, is_done)) => floors.Visit { day, trade, is_done }),
+  logs = records.map(visits => {
+    FloorLog(visits.map(((day, trade, is_done)) => floors.Visit { day, trade, is_done }))
   })
 
   spells = Survey(logs, 20).spells()
