@@ -214,4 +214,13 @@ pub proof fn later_records_change_nothing(log: FloorLog, longer: FloorLog, day: 
   require every visit in log.visits { visit.day > day or longer.visits.has(visit) }
   require every visit in longer.visits { visit.day > day or log.visits.has(visit) }
   claim longer.status(day) == log.status(day)
+
+  prove every trade: Trade {
+    longer.has_visit(trade, day) == log.has_visit(trade, day)
+      and longer.began_before(trade, day) == log.began_before(trade, day)
+      and longer.finished_before(trade, day) == log.finished_before(trade, day)
+      and longer.is_drying(trade, day) == log.is_drying(trade, day)
+  }
+
+  prove longer.turn(day) == log.turn(day)
 }

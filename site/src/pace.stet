@@ -14,7 +14,15 @@ pub fn OwnDays.total(self) -> Int { Int(@working) + @away }
 
 // The two are multiplied across, so that nothing is rounded.
 fn OwnDays.is_slower_than(self, other: OwnDays) -> Bool {
+  claim result == outlasts(self, other)
+
   i128(@total()) * other.floors > i128(other.total()) * @floors
+}
+
+spec fn outlasts(crew: OwnDays, other: OwnDays) -> Bool {
+  opaque
+
+  (crew.working + crew.away) * other.floors > (other.working + other.away) * crew.floors
 }
 
 // The rule is stated with these, from the crews' rows, which the survey's claims tie to the
@@ -51,14 +59,17 @@ pub spec fn has_figures(crew: OwnDays, survey: Survey, floors: Span) -> Bool {
     and crew.floors == floors_finished(survey, floors, crew.trade)
 }
 
-// The trade has more own days a floor than the other. That's never so if either has finished none.
+// Both trades have finished some of the floors, and the first has more own days a floor.
 pub spec fn is_slower(survey: Survey, floors: Span, trade: Trade, other: Trade) -> Bool {
+  opaque
+
   require floors.end <= survey.logs.size
 
   days = days_at_work(survey, floors, trade) + days_off_site(survey, floors, trade)
   other_days = days_at_work(survey, floors, other) + days_off_site(survey, floors, other)
-  days * floors_finished(survey, floors, other)
-    > other_days * floors_finished(survey, floors, trade)
+  (count, other_count) =
+    (floors_finished(survey, floors, trade), floors_finished(survey, floors, other))
+  count > 0 and other_count > 0 and days * other_count > other_days * count
 }
 
 fn own_days(survey: Survey, floors: Span, trade: Trade) -> OwnDays {
@@ -119,15 +130,110 @@ pub fn Standings.new(survey: Survey, floors: Span) -> Standings {
     == (Trade.all.count(trade => floors_finished(survey, floors, trade) > 0) < 2)
 
   everyone = Trade.all.map(trade => own_days(survey, floors, trade))
+  prove every trade: Trade {
+    everyone[Int(trade)].trade == trade and has_figures(everyone[Int(trade)], survey, floors)
+  }
+
+  prove every trade: Trade {
+    every other: Trade {
+      is_slower(survey, floors, trade, other)
+        == (everyone[Int(trade)].floors > 0
+          and everyone[Int(other)].floors > 0
+          and outlasts(everyone[Int(trade)], everyone[Int(other)]))
+    }
+  }
+
   compared = everyone.filter(crew => crew.floors > 0)
   left_out = Trade.all.filter(trade => everyone[Int(trade)].floors == 0)
-  leaders = slowest(compared)
-  rest = compared.filter(crew => not leaders.has(crew))
-  if rest.is_empty() { return Standings { setters: [], next: compared, left_out } }
+  prove every crew in compared {
+    crew == everyone[Int(crew.trade)] and has_figures(crew, survey, floors) and crew.floors > 0
+  }
 
-  Standings { setters: leaders, next: slowest(rest), left_out }
+  prove every trade: Trade {
+    compared.has(everyone[Int(trade)]) == (floors_finished(survey, floors, trade) > 0)
+  }
+
+  prove compared.size == Trade.all.count(trade => floors_finished(survey, floors, trade) > 0)
+  prove every trade: Trade {
+    every other: Trade {
+      if is_slower(survey, floors, trade, other) {
+        compared.has(everyone[Int(trade)]) and compared.has(everyone[Int(other)])
+      }
+    }
+  }
+
+  (setters, next) = rank(compared)
+  prove every trade: Trade {
+    setters.any(crew => crew.trade == trade) == setters.has(everyone[Int(trade)])
+  }
+
+  Standings { setters, next, left_out }
+}
+
+// The slowest, unless all tie, and then the slowest of the rest.
+fn rank(among: [OwnDays]) -> (List<OwnDays>, List<OwnDays>) {
+  proved require every crew in among { crew.floors > 0 }
+  claim every crew in result.0 + result.1 { among.has(crew) }
+  claim every crew in among {
+    result.0.has(crew)
+      == ((every other in among { not outlasts(other, crew) })
+        and (any other in among { outlasts(crew, other) }))
+  }
+
+  claim every crew in result.1 {
+    not result.0.has(crew)
+      and (every other in among { result.0.has(other) or not outlasts(other, crew) })
+  }
+
+  claim result.1.is_empty() == among.is_empty()
+  claim (result.0.size + result.1.size < 2) == (among.size < 2)
+
+  leaders = slowest(among)
+  rest = among.filter(crew => not leaders.has(crew))
+  if rest.is_empty() { ([], among) } else { (leaders, slowest(rest)) }
 }
 
 fn slowest(among: [OwnDays]) -> List<OwnDays> {
-  among.filter(crew => not among.any(other => other.is_slower_than(crew)))
+  proved require every crew in among { crew.floors > 0 }
+  claim every crew in result { among.has(crew) }
+  claim every crew in among {
+    result.has(crew) == (every other in among { not outlasts(other, crew) })
+  }
+
+  claim every crew in result {
+    every other in among { result.has(other) or outlasts(crew, other) }
+  }
+
+  claim result.is_empty() == among.is_empty()
+
+  var most = among.first() else return []
+  for at, crew in among {
+    invariant among.has(most) and (every other in among[..at] { not outlasts(other, most) })
+
+    prove every other in among { is_ordered(crew, most, other) } by {
+      paces_are_ordered(crew, most, other)
+    }
+
+    if crew.is_slower_than(most) { most = crew }
+  }
+
+  prove every crew in among {
+    every other in among {
+      is_ordered(other, crew, most) and is_ordered(most, other, crew)
+    }
+  } by {
+    paces_are_ordered(other, crew, most)
+    paces_are_ordered(most, other, crew)
+  }
+
+  among.filter(crew => not most.is_slower_than(crew))
+}
+
+spec fn is_ordered(slow: OwnDays, quick: OwnDays, third: OwnDays) -> Bool {
+  if outlasts(slow, quick) { outlasts(slow, third) or outlasts(third, quick) }
+}
+
+proof fn paces_are_ordered(slow: OwnDays, quick: OwnDays, third: OwnDays) {
+  require slow.floors > 0 and quick.floors > 0 and third.floors > 0
+  claim is_ordered(slow, quick, third)
 }

@@ -96,6 +96,10 @@ view Line(trade: Trade) {
 
 view RecordedLines() {
   for trade in Trade.all {
-    <path class="recorded" data-trade={trade.name} d={lines.path(lines.climb(job.recorded.logs, trade))}/>
+    <path
+      class="recorded"
+      data-trade={trade.name}
+      d={lines.path(lines.climb(job.recorded.logs, trade))}
+    />
   }
 }

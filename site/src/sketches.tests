@@ -1,5 +1,6 @@
 // Lets a test draw records as text, with a character for each day. A trade is written as in
-// `letters`, and a day with no record as a dot. Its last record is marked done, unless that's in lower case.
+// `letters`, and a day with no record as a dot. Its last record is marked done, unless that's in
+// lower case.
 import ./floors { FloorLog, Visit }
 import ./trades { Trade }
 

@@ -1,5 +1,5 @@
-// Another way of counting, for jobs that are under way or out of sequence. It walks through the days
-// as a foreman would, and shares no code with the survey or with model.tests.
+// Another way of counting, for jobs that are under way or out of sequence. It walks through the
+// days as a foreman would, and shares no code with the survey or with model.tests.
 import ./crews { CrewStatus }
 import ./floors { Status }
 import ./trades { Trade }
@@ -31,7 +31,10 @@ pub fn walk(lines: [Line], floor_count: Size) -> Walk {
 
   for day in 0..=(lines.map(line => line.day).max() else -1) {
     so_far = lines.filter(line => line.day <= day)
-    for floor in 0..floor_count { walked.visit(so_far.filter(it => it.floor == floor), floor, day) }
+    for floor in 0..floor_count {
+      walked.visit(so_far.filter(it => it.floor == floor), floor, day)
+    }
+
     for crew in 0..6 {
       entry = walked.ask(so_far, crew, day)
       walked.crews[crew].push(entry)
@@ -86,7 +89,8 @@ fn Walk.days_waited(self, here: [Line], floor: Int, crew: Int) -> Int {
   @crews[crew][left..came].count(it => it is (:blocked(_, _) | :waiting_to_dry(_)))
 }
 
-// The pace setters, or none if it's too early. No test has over five floors, so a sixtieth is exact.
+// The pace setters, or none if it's too early. No test has over five floors, so a sixtieth is
+// exact.
 pub fn Walk.pace_setters(self, first: Int, end: Int) -> List<Trade>? {
   var paces = List<(Trade, Int)>()
   for crew, diary in @crews {

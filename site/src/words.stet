@@ -180,8 +180,7 @@ pub fn refusal(why: Refusal) -> Text {
   match why {
     :bad_line(line, fault) => "Line {line} {fault_in_line(fault)}."
     :no_records => "There are no records here. After the site's name and floors, give a line for each day's work."
-    :too_long(weeks, earliest, latest) =>
-      "These records are too long. From the date on line {earliest} to the one on line {latest} is {weeks.with_commas()} weeks, and the most is {records.most_weeks}."
+    :too_long(weeks, earliest, latest) => "These records are too long. From the date on line {earliest} to the one on line {latest} is {weeks.with_commas()} weeks, and the most is {records.most_weeks}."
   }
 }
 
@@ -191,7 +190,8 @@ fn fault_in_line(fault: Fault) -> Text {
     :impossible_tower => "should give the tower from 1 to {records.most_floors} floors"
     :malformed => "should be “date,floor,trade” or “date,floor,trade,done”"
     :unknown_trade => "has an unknown trade. The trades are {trade_names(Trade.all)}"
-    :outside_tower(count) => "has a floor outside the tower, which has {count.with_noun("floor", "floors")}"
+    :outside_tower(count) =>
+      "has a floor outside the tower, which has {count.with_noun("floor", "floors")}"
     :impossible_date => "has an impossible date. Write the year, month and day, as in 2026-09-07"
     :weekend => "is dated on a weekend, and only Monday to Friday are counted"
     :after_done(line) => "is dated after that trade was done on that floor, on line {line}"
