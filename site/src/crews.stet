@@ -248,9 +248,14 @@ fn source_of_delay(logs: [FloorLog], floor: Floor, holder: Trade, day: Day) -> T
   }
 
   last_day = logs[floor].days_worked(holder).max() else panic("the holder has a record here")
+  prove last_day >= day
+    and (any visit in logs[floor].visits { visit.trade == holder and visit.day == last_day })
+  prove every visit in logs[floor].visits { visit.trade != holder or visit.day <= last_day }
   for trade in reverse Trade.all {
     if holder.comes_before(trade) { continue }
-    if last_day - days_kept_waiting(logs, floor, trade) >= day { return trade }
+    waited = days_kept_waiting(logs, floor, trade)
+    prove is_excused(logs, floor, trade, holder, day) == (waited > last_day - day)
+    if last_day - waited >= day { return trade }
   }
 
   holder
