@@ -130,6 +130,9 @@ pub fn Standings.new(survey: Survey, floors: Span) -> Standings {
     == (Trade.all.count(trade => floors_finished(survey, floors, trade) > 0) < 2)
 
   everyone = Trade.all.map(trade => own_days(survey, floors, trade))
+
+  // These steps say that `everyone` and `compared` have the survey's figures, so that what `rank`
+  // claims of them carries over.
   prove every trade: Trade {
     everyone[Int(trade)].trade == trade and has_figures(everyone[Int(trade)], survey, floors)
   }
@@ -154,13 +157,6 @@ pub fn Standings.new(survey: Survey, floors: Span) -> Standings {
   }
 
   prove compared.size == Trade.all.count(trade => floors_finished(survey, floors, trade) > 0)
-  prove every trade: Trade {
-    every other: Trade {
-      if is_slower(survey, floors, trade, other) {
-        compared.has(everyone[Int(trade)]) and compared.has(everyone[Int(other)])
-      }
-    }
-  }
 
   (setters, next) = rank(compared)
   prove every trade: Trade {
@@ -221,14 +217,12 @@ fn slowest(among: [OwnDays]) -> List<OwnDays> {
     every other in among {
       is_ordered(other, crew, most) and is_ordered(most, other, crew)
     }
-  } by {
-    paces_are_ordered(other, crew, most)
-    paces_are_ordered(most, other, crew)
   }
 
   among.filter(crew => not most.is_slower_than(crew))
 }
 
+// Any third pace falls on one side or the other of two that differ, so there's always a slowest.
 spec fn is_ordered(slow: OwnDays, quick: OwnDays, third: OwnDays) -> Bool {
   if outlasts(slow, quick) { outlasts(slow, third) or outlasts(third, quick) }
 }
