@@ -62,6 +62,31 @@ test "the first bad line is named, even if it's only bad because of a line furth
   expect refusal_of("A,1\n{late},done\n{done}") == :bad_line(2, :after_done(3))
 }
 
+// With so few dates, floors and trades, lines often meet. The 6th is a Saturday, and there's no
+// floor 3.
+type Few = Int where 1 <= it <= 3
+
+test "of any lines, the first that breaks a rule is the one that's refused" (
+  rows: List<(Few, Few, Bool, Bool)>,
+) {
+  lines = rows.map(((day, floor, is_paint, is_done)) => {
+    "2025-09-0{day + 3},{floor},{if is_paint { "Paint" } else { "Screed" }},{if is_done { "done" } else { "" }}"
+  })
+
+  first_bad = rows.find_where(((day, floor, is_paint, _)) => {
+    day == 3
+      or floor == 3
+      or rows.any(done => done.3 and done.0 < day and (done.1, done.2) == (floor, is_paint))
+  })
+
+  refusal = refusal_of("A,2\n{lines.join("\n")}")
+  if first_bad is some(index) {
+    expect refusal is some(:bad_line(line, _)) and line == index + 2
+  } else {
+    expect refusal == if rows.is_empty() { Refusal.no_records } else { none }
+  }
+}
+
 test "the first line has a name, and from 1 to 40 floors" {
   record = "2025-09-03,1,Concrete"
   expect read("A,1\n{record}").logs.size == 1 and read("A,40\n{record}").logs.size == 40

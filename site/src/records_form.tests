@@ -1,6 +1,8 @@
 import test_tabs { BrowserTab, css, open_tab, wait }
+import ./calendar
 import ./sketches { quay_lane }
 import ./steps { brushed, cause_counts, open_records, submit_records }
+import ./trades { Trade }
 
 with test_tabs
 
@@ -133,4 +135,23 @@ test "the form, the sites and a long name fit a phone" {
   tab.resize(320, 740)
   tab.click("Edit records")
   expect tab.is_visible("Open records") and not tab.overflows_horizontally(css("html"))
+}
+
+test "every trade on all 40 floors on every day of 104 weeks is opened, kept and saved" {
+  set_time_limit(120s)
+  var text = "Full House,40\n"
+  for day in 0..520 {
+    date = calendar.made_up.date(day)
+    for floor in 1..=40 {
+      for trade in Trade.all { text.add("{date},{floor},{trade.label}\n") }
+    }
+  }
+
+  tab = open_tab("/?site=mine")
+  tab.add_file("full.csv", "text/csv", text.bytes)
+  tab.type(css("input[type=file]"), "full.csv")
+  tab.reload()
+  expect brushed(tab) == "floors 1–40, weeks 1–104"
+    and cause_counts(tab) == ["20,800", "0", "0", "0"]
+  expect steps.saved_text(tab) == text
 }
