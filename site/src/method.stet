@@ -10,11 +10,11 @@ pub view Method() {
   <footer class="method">
     <p>
       <b>"Reading the lines. "</b>
-      "A steep line is a quick crew, and a dotted one has stopped or changed floors. Where two lines spread apart, floors stand empty. Where they meet, the crew behind has to wait."
+      "A steep line is a quick crew, and a dotted one has stopped or changed floors. Where two lines spread apart, floors stand empty. Where they meet, the crew behind has to wait. A line ends where its crew has reached."
     </p>
     <p>
       <b>"One status a day. "</b>
-      "A floor-day is one floor for one working day, from the floor's first concrete to its last joinery. A crew's days run from its first record until it has finished every floor. Weekends aren't counted, and nothing dries over one."
+      "A floor-day is one floor for one working day, from the floor's first concrete to its last joinery. A crew's days run from its first record until it has finished every floor. Weekends aren't counted, and nothing dries over one. Two trades on a floor make one floor-day, and a crew on two floors makes one crew-day."
     </p>
     <p>
       <b>"Drying isn't waste. "</b>
@@ -26,11 +26,19 @@ pub view Method() {
     </p>
     <p>
       <b>"Who is excused. "</b>
-      "A blocked crew's day goes to the trade that has the floor, unless that trade is at work there and would have been done but for its own wait. It's excused only for the days that it waited, blocked or for drying. Days called away count against it."
+      "A blocked crew's day goes to the trade that has the floor, unless that trade is at work there and would have been done but for its own wait. It's excused only for the days that it waited, blocked or for drying. Days called away count against it. It has no excuse on a floor that it hasn't finished, so later records can move a blocked day's blame."
     </p>
     <p>
       <b>"Two findings. "</b>
-      "The pace setter has the most days at work or off site on the brushed floors, over all weeks. Days blocked, waiting on drying or before its first record never count. Days lost waiting for a trade are its empty floor-days plus its blocked crew-days, and follow the brushed weeks too."
+      "The pace setter has the most days at work or off site a floor, on the brushed floors that it has finished, over all weeks. Days blocked, waiting on drying or before its first record never count. Days lost waiting for a trade are its empty floor-days plus its blocked crew-days, and follow the brushed weeks too."
+    </p>
+    <p>
+      <b>"A job under way. "</b>
+      "A trade finishes a floor only when a record says “done”. Until then its idle days there are left unfinished, and its drying hasn't begun. The latest record's date ends the count, and later records never change what a floor was doing on a day that's been counted."
+    </p>
+    <p>
+      <b>"Your own records. "</b>
+      "They stay in this browser, and a link to the page doesn't carry them. “Save records” downloads whichever site or replay is open, in the form that “My records” opens."
     </p>
   </footer>
 }
