@@ -1,4 +1,4 @@
-// The four ways in which a floor that's under way can spend a day, as the page names them.
+// The five ways in which a floor that's under way can spend a day, as the page names them.
 import ./floors { Status }
 import ./tallies { FloorTally }
 
@@ -7,15 +7,15 @@ pub table Cause | label: Str            | meaning: Str {
   drying        | "Drying"              | "It had to dry, which is never waste."
   unfinished    | "Left unfinished"     | "The previous trade hadn't finished."
   ready         | "Next crew elsewhere" | "It was ready and dry, and nobody came."
+  closed        | "Site closed"         | "Nobody could work, so no trade is blamed."
 }
-
-pub const idle = [Cause.drying, Cause.unfinished, Cause.ready]
 
 pub table cause_of(status: Status) -> Cause? {
   :working(_)       => :working
   :drying(_)        => :drying
   :unfinished(_)    => :unfinished
   :ready(_)         => :ready
+  :closed           => :closed
   :unbuilt or :done => none
 }
 
@@ -25,5 +25,6 @@ pub fn Cause.days_in(self, tally: FloorTally) -> Int {
     :drying => tally.drying
     :unfinished => tally.unfinished
     :ready => tally.ready
+    :closed => tally.closed
   }
 }

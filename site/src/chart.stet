@@ -1,5 +1,4 @@
 // Lays out the plot with its axes and its key.
-import ./causes
 import ./job
 import ./margins { FloorBars, WeekBars }
 import ./player { Player }
@@ -10,7 +9,7 @@ import ./tower { Tower }
 pub view Chart() {
   <div class="chart-heading">
     <ul class="key" aria-label="Shading">
-      for cause in causes.idle {
+      for cause in job.idle_causes {
         <li><span class="swatch" data-cause={cause.name}></span>{cause.label}</li>
       }
     </ul>

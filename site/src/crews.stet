@@ -11,6 +11,7 @@ pub type CrewStatus =
   | away(floor: Floor)                    // This floor was open to the crew, which didn't come.
   | blocked(floor: Floor, holder: Trade)  // An earlier trade kept it off its next floor.
   | waiting_to_dry(floor: Floor)
+  | closed  // The site was closed, which only closures.stet knows.
   | finished
 
 // The rules for a crew's day are stated with these, which share nothing with the code below.
@@ -118,7 +119,10 @@ pub spec fn answers_for(
   }
 }
 
+// The crew's day if the site was open.
 pub fn crew_status(logs: [FloorLog], trade: Trade, day: Day) -> CrewStatus {
+  claim result != :closed
+
   // A crew that was on several floors has its day on the lowest.
   claim (result is :working(_)) == is_at_work(logs, trade, day)
   claim if result is :working(floor) {

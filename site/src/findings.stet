@@ -15,17 +15,17 @@ pub data Findings { floors: FloorTally, crews: List<CrewTally>, holdups: List<Ho
 pub fn Findings.new(survey: Survey, region: Region) -> Findings {
   require tallies.is_inside(region, survey)
   claim never panics
-  claim tallies.counts_floor_days(result.floors, survey.logs, region.places())
+  claim tallies.counts_floor_days(result.floors, survey, region.places())
 
-  // Every wasted floor-day is charged to one trade, and no other day is.
-  claim result.holdups.sum(holdup => holdup.floor_days) == result.floors.wasted()
+  // Every wasted floor-day that isn't closed is charged to one trade, and no other day is.
+  claim result.holdups.sum(holdup => holdup.floor_days)
+    == result.floors.wasted() - result.floors.closed
 
   // However the chart is brushed, a trade's floor-days are just those that the records blame on it.
   claim result.holdups.map(holdup => holdup.trade) == Trade.all
   claim every holdup in result.holdups {
-    holdup.floor_days == region.places().count(place => {
-      survey.logs[place.floor].status(place.day).blamed() == holdup.trade
-    })
+    holdup.floor_days == region.places()
+      .count(place => { tallies.status_at(survey, place).blamed() == holdup.trade })
   }
 
   // Every crew is listed with its own days, and a trade's crew-days are those that it blocked.
@@ -54,12 +54,12 @@ pub fn Findings.new(survey: Survey, region: Region) -> Findings {
       == crews.map(crew => crew.blocked_by[Int(trade)]).sum()
   }
 
-  proof tallies.blamed_once(survey.logs, region.places())
+  proof tallies.blamed_once(survey, region.places())
   prove holdups.map(it => it.floor_days)
-    == Trade.all.map(trade => tallies.days_put_down_to(survey.logs, region.places(), trade))
+    == Trade.all.map(trade => tallies.days_put_down_to(survey, region.places(), trade))
   prove holdups.sum(it => it.floor_days) == holdups.map(it => it.floor_days).sum()
   prove holdups.sum(it => it.floor_days)
-    == Trade.all.sum(trade => tallies.days_put_down_to(survey.logs, region.places(), trade))
+    == Trade.all.sum(trade => tallies.days_put_down_to(survey, region.places(), trade))
   Findings { floors: tallies.floor_tally(survey, region), crews, holdups }
 }
 

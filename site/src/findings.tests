@@ -16,7 +16,7 @@ fn findings_for(floors: Span, days: Span) -> Findings {
 
 test "the whole sample is counted" {
   found = Findings(sample(), tallies.whole(sample()))
-  expect found.floors == FloorTally { working: 8, drying: 12, unfinished: 5, ready: 2 }
+  expect found.floors == FloorTally { working: 8, drying: 12, unfinished: 5, ready: 2, closed: 0 }
   expect most_waited_for(found.holdups) == [Holdup { trade: :wiring, floor_days: 5, crew_days: 7 }]
   expect found.holdups[3] == Holdup { trade: :screed, floor_days: 2, crew_days: 0 }
   expect found.holdups[2] == Holdup { trade: :plaster, floor_days: 0, crew_days: 0 }
@@ -31,7 +31,7 @@ test "another floor was held up by another trade" {
 
 test "both ends of a span of days are counted" {
   found = findings_for(Span.of_first(2), Span.between(8, 7))
-  expect found.floors == FloorTally { working: 0, drying: 2, unfinished: 2, ready: 0 }
+  expect found.floors == FloorTally { working: 0, drying: 2, unfinished: 2, ready: 0, closed: 0 }
 }
 
 test "where floors only dried, nobody held anyone up" {
@@ -65,6 +65,7 @@ test "any brush on any site agrees with a second way of counting" (site: u8, cor
     drying: expected.drying,
     unfinished: expected.unfinished,
     ready: expected.ready,
+    closed: 0,
   }
 
   expect found.holdups.map(holdup => holdup.floor_days) == expected.blamed

@@ -27,9 +27,10 @@ pub type Status =
   | drying(Trade)
   | unfinished(Trade)  // The trade began here and left, so the next one can't start.
   | ready(Trade)       // The floor is ready for the trade, whose crew is elsewhere.
+  | closed             // The site was closed, which only closures.stet knows.
   | done
 
-// The trade that answers for a day, which is none unless the day was wasted.
+// The trade that answers for a day, which is none unless the day was wasted on an open site.
 pub fn Status.blamed(self) -> Trade? {
   claim every trade: Trade {
     (result == trade) == (self == :unfinished(trade) or self == :ready(trade))
@@ -45,7 +46,7 @@ pub fn Status.blamed(self) -> Trade? {
 pub fn Status.trade(self) -> Trade? {
   match self {
     :working(trade) | :drying(trade) | :unfinished(trade) | :ready(trade) => trade
-    :unbuilt | :done => none
+    :unbuilt | :closed | :done => none
   }
 }
 
@@ -137,7 +138,10 @@ pub fn FloorLog.is_turn_of(self, trade: Trade, day: Day) -> Bool {
   @turn(day) == :open_to(trade)
 }
 
+// The day's status if the site was open.
 pub fn FloorLog.status(self, day: Day) -> Status {
+  claim result != :closed
+
   spec is_worked = any visit in @visits { visit.day == day }
   claim (result is :working(_)) == is_worked
   claim if result is :working(trade) {

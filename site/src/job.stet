@@ -1,6 +1,7 @@
 // The site that's open, and the survey of its records or of a replay with changed crews. The
 // foreman's own records stand in for the made-up site while they're chosen.
 import ./calendar
+import ./causes { Cause }
 import ./findings { Findings }
 import ./my_records
 import ./plans { CrewPlan, Plan }
@@ -42,6 +43,11 @@ pub live day_count = @week_count * calendar.days_in_week
 pub live shown = progress.survey_so_far(@logs, @day_count)
 pub live spells = @shown.spells()
 pub live overall = Findings(@shown, tallies.whole(@shown))
+
+// The fifth cause is only shown for a site that has a closed day in its count.
+pub live has_closed_days = not @shown.closed.is_empty()
+pub live shown_causes = Cause.all.filter(cause => cause != :closed or @has_closed_days)
+pub live idle_causes = @shown_causes.filter(cause => cause != :working)
 
 pub fn open(number: Int) {
   (@site_number, @is_mine, @changed_plan) = (number, false, none)

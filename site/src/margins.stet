@@ -56,7 +56,7 @@ pub view WeekBars() {
 
 view IdleParts(tally: FloorTally, longest: Int) {
   <div class="parts">
-    for cause in causes.idle {
+    for cause in job.idle_causes {
       <span
         data-cause={cause.name}
         style.flex-basis="{words.share(cause.days_in(tally), longest)}%"

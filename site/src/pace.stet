@@ -76,9 +76,12 @@ fn own_days(survey: Survey, floors: Span, trade: Trade) -> OwnDays {
   require floors.end <= survey.logs.size
   claim result.trade == trade and has_figures(result, survey, floors)
 
-  // No crew is made to look slow by days when it had nowhere to go, or before it came to the site.
+  // No crew is made to look slow by days when it had nowhere to go, before it came to the site, or
+  // when the site was closed.
   claim result.total() <= range_list(0, survey.day_count).count(day => {
-    crews.has_started(survey.logs, trade, day) and not crews.is_waiting(survey.logs, trade, day)
+    crews.has_started(survey.logs, trade, day)
+      and not crews.is_waiting(survey.logs, trade, day)
+      and not survey.closed.has(day)
   })
 
   finished = survey.logs.map(log => log.is_finished_by(trade))

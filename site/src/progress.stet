@@ -1,5 +1,5 @@
 // How far a job has got, and where its count ends.
-import ./floors { FloorLog, is_marked_done }
+import ./floors { Day, FloorLog, is_marked_done }
 import ./plans
 import ./survey { Survey }
 import ./trades { Trade }
@@ -12,10 +12,19 @@ pub fn floors_done(logs: [FloorLog]) -> Size {
 
 // The latest record ends the count. But a tower that's all done and dry by then has nothing more to
 // count, so it can stand finished for the rest of the chart's days.
-pub fn survey_so_far(logs: [FloorLog], chart_days: Size) -> Survey {
+pub fn survey_so_far(logs: [FloorLog], chart_days: Size, closed: Set<Day> = Set()) -> Survey {
   claim result.logs == logs
   claim every log in logs {
     every visit in log.visits { visit.day < result.day_count }
+  }
+
+  // A closed day counts just if the records have reached it.
+  claim every day: Day {
+    result.closed.has(day)
+      == (closed.has(day)
+        and (any log in logs {
+          any visit in log.visits { visit.day >= day }
+        }))
   }
 
   // No floor-day or crew-day after the latest record can be counted, or blamed on anyone.
@@ -30,5 +39,6 @@ pub fn survey_so_far(logs: [FloorLog], chart_days: Size) -> Survey {
 
   recorded_days = plans.duration(logs)
   is_over = logs.all(log => log.status(recorded_days) == :done)
-  Survey(logs, if is_over { max(chart_days, recorded_days) } else { recorded_days })
+  day_count = if is_over { max(chart_days, recorded_days) } else { recorded_days }
+  Survey(logs, day_count, closed: closed.filter(day => day < recorded_days))
 }

@@ -1,4 +1,5 @@
 // The status of every floor and every crew on every day. All that the page shows is read from here.
+import ./closures
 import ./crews { CrewStatus, Floor }
 import ./floors { Day, FloorLog, Status }
 import ./regions { Place }
@@ -6,6 +7,7 @@ import ./trades { Trade }
 
 pub type Survey {
   pub readonly logs: List<FloorLog>,
+  pub readonly closed: Set<Day>,
   pub readonly day_count: Size,
   pub readonly rows: List<List<Status>>,
   pub readonly crew_rows: List<List<CrewStatus>>,
@@ -13,32 +15,36 @@ pub type Survey {
   // Each day on each floor has exactly one status, which is the one that its records give.
   claim @rows.size == @logs.size
   claim every floor, row in @rows {
-    row.size == @day_count and (every day, status in row { status == @logs[floor].status(day) })
+    row.size == @day_count
+      and (every day, status in row { status == closures.floor_status(@logs[floor], @closed, day) })
   }
   claim @crew_rows.size == Trade.all.size
   claim every index, row in @crew_rows {
     row.size == @day_count
-      and (every day, status in row { status == crews.crew_status(@logs, Trade.all[index], day) })
+      and (every day, status in row {
+        status == closures.crew_status(@logs, @closed, Trade.all[index], day)
+      })
   }
 
-pub fn Survey.new(logs: [FloorLog], day_count: Size) -> Survey {
+pub fn Survey.new(logs: [FloorLog], day_count: Size, closed: Set<Day> = Set()) -> Survey {
   claim never panics
-  claim result.logs == logs and result.day_count == day_count
+  claim result.logs == logs and result.closed == closed and result.day_count == day_count
 
-  rows = logs.map(log => List.filled_by(day_count, day => log.status(day)))
-  crew_rows =
-    Trade.all.map(trade => List.filled_by(day_count, day => crews.crew_status(logs, trade, day)))
-  Survey { logs, day_count, rows, crew_rows }
+  rows = logs.map(log => List.filled_by(day_count, day => closures.floor_status(log, closed, day)))
+  crew_rows = Trade.all.map(
+    trade => List.filled_by(day_count, day => closures.crew_status(logs, closed, trade, day))
+  )
+  Survey { logs, closed, day_count, rows, crew_rows }
 }
 
 pub fn Survey.status(self, floor: Floor, day: Day) -> Status {
-  claim result == @logs[floor].status(day)
+  claim result == closures.floor_status(@logs[floor], @closed, day)
 
   @rows[floor][day]
 }
 
 pub fn Survey.crew_status(self, trade: Trade, day: Day) -> CrewStatus {
-  claim result == crews.crew_status(@logs, trade, day)
+  claim result == closures.crew_status(@logs, @closed, trade, day)
 
   @crew_rows[Int(trade)][day]
 }

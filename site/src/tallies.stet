@@ -1,6 +1,7 @@
 // Counts the floor-days and the crew-days in a region of a survey.
+import ./closures
 import ./crews { CrewStatus }
-import ./floors { FloorLog }
+import ./floors { Status }
 import ./regions { Place, Region, Span }
 import ./survey { Survey }
 import ./trades { Trade }
@@ -14,26 +15,38 @@ pub fn is_inside(region: Region, survey: Survey) -> Bool {
 }
 
 // Days before a floor's concrete was begun, and after its joinery was done, are in none of these.
-pub data FloorTally { working: Int, drying: Int, unfinished: Int, ready: Int }
+pub data FloorTally { working: Int, drying: Int, unfinished: Int, ready: Int, closed: Int }
 
-pub fn FloorTally.wasted(self) -> Int { @unfinished + @ready }
+pub fn FloorTally.wasted(self) -> Int { @unfinished + @ready + @closed }
 pub fn FloorTally.empty(self) -> Int { @drying + @wasted() }
 pub fn FloorTally.total(self) -> Int { @working + @empty() }
 
+// The status that the records and the closed days give a place.
+pub spec fn status_at(survey: Survey, place: Place) -> Status {
+  require place.floor < survey.logs.size
+
+  closures.floor_status(survey.logs[place.floor], survey.closed, place.day)
+}
+
 // Each cause has just the places whose records give it.
-pub spec fn counts_floor_days(tally: FloorTally, logs: [FloorLog], places: [Place]) -> Bool {
-  (every it in places { it.floor < logs.size })
-    and tally.working == places.count(it => logs[it.floor].status(it.day) is :working(_))
-    and tally.drying == places.count(it => logs[it.floor].status(it.day) is :drying(_))
-    and tally.unfinished == places.count(it => logs[it.floor].status(it.day) is :unfinished(_))
-    and tally.ready == places.count(it => logs[it.floor].status(it.day) is :ready(_))
+pub spec fn counts_floor_days(tally: FloorTally, survey: Survey, places: [Place]) -> Bool {
+  (every it in places { it.floor < survey.logs.size })
+    and tally.working == places.count(it => status_at(survey, it) is :working(_))
+    and tally.drying == places.count(it => status_at(survey, it) is :drying(_))
+    and tally.unfinished == places.count(it => status_at(survey, it) is :unfinished(_))
+    and tally.ready == places.count(it => status_at(survey, it) is :ready(_))
+    and tally.closed == places.count(it => status_at(survey, it) == :closed)
 }
 
 pub fn floor_tally(survey: Survey, region: Region) -> FloorTally {
   require is_inside(region, survey)
-  claim counts_floor_days(result, survey.logs, region.places())
+  claim counts_floor_days(result, survey, region.places())
 
-  // The waste is just the days that somebody is blamed for, and the empty days add the drying.
+  // The waste is just the days that somebody is blamed for, and the closed ones.
+  claim result.wasted() - result.closed
+    == region.places().count(place => status_at(survey, place).blamed() is not none)
+
+  // So closing the site neither adds to the waste nor hides any.
   claim result.wasted() == region.places().count(place => {
     survey.logs[place.floor].status(place.day).blamed() is not none
   })
@@ -53,49 +66,53 @@ pub fn floor_tally(survey: Survey, region: Region) -> FloorTally {
     drying: places.count(it => survey.status(it.floor, it.day) is :drying(_)),
     unfinished: places.count(it => survey.status(it.floor, it.day) is :unfinished(_)),
     ready: places.count(it => survey.status(it.floor, it.day) is :ready(_)),
+    closed: places.count(it => survey.status(it.floor, it.day) == :closed),
   }
 
-  // The proof is quicker if the four counts are settled before their sums.
-  prove counts_floor_days(tally, survey.logs, places)
-  proof waste_is_of_two_kinds(survey.logs, places)
+  // The proof is quicker if the five counts are settled before their sums.
+  prove counts_floor_days(tally, survey, places)
+  proof waste_is_of_three_kinds(survey, places)
   tally
 }
 
-proof fn waste_is_of_two_kinds(logs: [FloorLog], places: [Place]) {
-  require every it in places { it.floor < logs.size }
-  claim places.count(it => logs[it.floor].status(it.day).blamed() is not none)
-    == places.count(it => logs[it.floor].status(it.day) is :unfinished(_))
-      + places.count(it => logs[it.floor].status(it.day) is :ready(_))
+proof fn waste_is_of_three_kinds(survey: Survey, places: [Place]) {
+  require every it in places { it.floor < survey.logs.size }
+  claim places.count(it => status_at(survey, it).blamed() is not none)
+    == places.count(it => status_at(survey, it) is :unfinished(_))
+      + places.count(it => status_at(survey, it) is :ready(_))
+  claim places.count(it => survey.logs[it.floor].status(it.day).blamed() is not none)
+    == places.count(it => status_at(survey, it).blamed() is not none)
+      + places.count(it => status_at(survey, it) == :closed)
 
-  if places.size > 0 { waste_is_of_two_kinds(logs, places[..places.size - 1]) }
+  if places.size > 0 { waste_is_of_three_kinds(survey, places[..places.size - 1]) }
 }
 
 // The days on which floors stood empty on this trade's account.
 pub fn floor_days_blamed(survey: Survey, region: Region, trade: Trade) -> Int {
   require is_inside(region, survey)
-  claim result == region.places()
-    .count(place => { survey.logs[place.floor].status(place.day).blamed() == trade })
+  claim result == region.places().count(place => status_at(survey, place).blamed() == trade)
   claim result <= region.places().count(place => {
     floors.prerequisites_met(survey.logs[place.floor], trade, place.day)
       and not floors.must_dry(survey.logs[place.floor], place.day)
+      and not survey.closed.has(place.day)
   })
 
   region.places().count(it => survey.status(it.floor, it.day).blamed() == trade)
 }
 
-pub spec fn days_put_down_to(logs: [FloorLog], places: [Place], trade: Trade) -> Int {
-  require every it in places { it.floor < logs.size }
+pub spec fn days_put_down_to(survey: Survey, places: [Place], trade: Trade) -> Int {
+  require every it in places { it.floor < survey.logs.size }
 
-  places.count(it => logs[it.floor].status(it.day).blamed() == trade)
+  places.count(it => status_at(survey, it).blamed() == trade)
 }
 
 // The six trades' days add up to all the days that anybody is blamed for.
-pub proof fn blamed_once(logs: [FloorLog], places: [Place]) {
-  require every it in places { it.floor < logs.size }
-  claim Trade.all.sum(trade => days_put_down_to(logs, places, trade))
-    == places.count(it => logs[it.floor].status(it.day).blamed() is not none)
+pub proof fn blamed_once(survey: Survey, places: [Place]) {
+  require every it in places { it.floor < survey.logs.size }
+  claim Trade.all.sum(trade => days_put_down_to(survey, places, trade))
+    == places.count(it => status_at(survey, it).blamed() is not none)
 
-  if places.size > 0 { blamed_once(logs, places[..places.size - 1]) }
+  if places.size > 0 { blamed_once(survey, places[..places.size - 1]) }
 }
 
 pub data CrewTally {

@@ -1,7 +1,6 @@
 // The panel beside the chart, which says who set the pace, who held others back, and why floors
 // stood empty.
 import ./brush
-import ./causes { Cause }
 import ./findings { Holdup }
 import ./job
 import ./spotlight
@@ -84,14 +83,14 @@ view Causes(tally: FloorTally) {
   <div class="causes">
     <h3>"Where {words.floor_days(tally.total())} went"</h3>
     <div class="bar">
-      for cause in Cause.all {
+      for cause in job.shown_causes {
         <span
           data-cause={cause.name}
           style.width="{words.share(cause.days_in(tally), tally.total())}%"
         ></span>
       }
     </div>
-    for cause in Cause.all {
+    for cause in job.shown_causes {
       <div class="cause">
         <span class="swatch" data-cause={cause.name}></span>
         <span>{cause.label} <small>" {cause.meaning}"</small></span>

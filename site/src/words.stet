@@ -127,6 +127,7 @@ pub fn floor_story(survey: Survey, place: Place) -> Text {
     :unfinished(trade) =>
       "The {trade.crew} had left it unfinished, and {whereabouts(survey, trade, place)}."
     :ready(trade) => "It was ready for the {trade.crew}, who {whereabouts(survey, trade, place)}."
+    :closed => "The site was closed, which is put down to no trade."
     :done => "It was finished."
   }
 }
@@ -147,6 +148,7 @@ pub fn crew_record(status: CrewStatus) -> Text {
     :away(floor) => "Off site, with floor {floor + 1} waiting"
     :blocked(floor, holder) => "Kept off floor {floor + 1} by the {holder.crew}"
     :waiting_to_dry(floor) => "Waiting for floor {floor + 1} to dry"
+    :closed => "Site closed"
     :finished => "Finished"
   }
 }
