@@ -9,7 +9,13 @@ import ./trades { Trade }
 pub const most_floors = 40
 pub const most_weeks = 104
 
-pub data Records { name: Text, dates: Calendar, logs: List<FloorLog> }
+// The days when the site was closed are kept as dates, since they may come before week 1.
+pub data Records {
+  name: Text,
+  dates: Calendar,
+  logs: List<FloorLog>,
+  closed_dates: Set<time.Date> = Set(),
+}
 
 // What can be wrong with one line.
 pub type Fault =
@@ -21,6 +27,7 @@ pub type Fault =
   | impossible_date
   | weekend
   | after_done(done_line: Int)
+  | work_while_closed(closed_line: Int)
 
 // Lines are numbered from 1, blank ones included.
 pub type Refusal =
@@ -31,6 +38,8 @@ pub type Refusal =
 // A line of records that makes sense by itself.
 data Entry { line: Int, date: time.Date, floor: Floor, trade: Trade, is_done: Bool }
 
+type Line = work(Entry) | closed(time.Date)
+
 pub fn read(text: Str) -> Records fails Refusal {
   lines = text.lines()
   top = lines.find_where(line => not fields_of(line).is_empty()) else fail Refusal.no_records
@@ -38,20 +47,26 @@ pub fn read(text: Str) -> Records fails Refusal {
     fail Refusal.bad_line(top + 1, fault)
   }
 
-  // Reading goes on past a bad line, since a `done` below it may show that one above it is bad.
+  // Reading goes on past a bad line, since a `done` or a `closed` below it may show that one above
+  // it is bad.
   var entries = List<Entry>(), faults = List<(Int, Fault)>()
+  var closed_lines = Map<time.Date, Int>()
   for index in top + 1..lines.size {
     fields = fields_of(lines[index])
     if fields.is_empty() { continue }
-    entry = read_entry(index + 1, fields, floor_count) catch fault {
+    parsed = read_line(index + 1, fields, floor_count) catch fault {
       faults.push((index + 1, fault))
       continue
     }
 
-    entries.push(entry)
+    match parsed {
+      :work(entry) => entries.push(entry)
+      :closed(date) => if not closed_lines.has(date) { closed_lines[date] = index + 1 }
+    }
   }
 
   faults.append(after_done(entries))
+  faults.append(work_while_closed(entries, closed_lines))
   if faults.min_by(it => it.0) is some((line, fault)) { fail Refusal.bad_line(line, fault) }
 
   earliest = entries.min_by(entry => entry.date) else fail Refusal.no_records
@@ -59,7 +74,12 @@ pub fn read(text: Str) -> Records fails Refusal {
   dates = Calendar.from_week_of(earliest.date)
   weeks = calendar.week_of(dates.day_of(latest.date)) + 1
   if weeks > most_weeks { fail Refusal.too_long(weeks, earliest.line, latest.line) }
-  Records { name, dates, logs: logs_of(entries, dates, floor_count) }
+  Records {
+    name,
+    dates,
+    logs: logs_of(entries, dates, floor_count),
+    closed_dates: Set.of(closed_lines.keys()),
+  }
 }
 
 // Empty fields at the end are dropped, so a line of nothing but commas is blank.
@@ -74,6 +94,14 @@ fn read_heading(fields: [Str]) -> (Text, Size) fails Fault {
   floor_count = fields[fields.size - 1].to_int() else fail Fault.malformed_heading
   if not (1 <= floor_count <= most_floors) { fail Fault.impossible_tower }
   (fields[..fields.size - 1].join(", "), floor_count)
+}
+
+fn read_line(line: Int, fields: [Str], floor_count: Size) -> Line fails Fault {
+  is_closed = fields.size == 2 and fields[0] != "" and fields[1].equals_no_case_ascii("closed")
+  if not is_closed { return :work(read_entry(line, fields, floor_count)) }
+  date = time.Date.parse(fields[0]) else fail Fault.impossible_date
+  if calendar.is_weekend(date) { fail Fault.weekend }
+  :closed(date)
 }
 
 fn read_entry(line: Int, fields: [Str], floor_count: Size) -> Entry fails Fault {
@@ -102,6 +130,12 @@ fn after_done(entries: [Entry]) -> List<(Int, Fault)> {
   })
 }
 
+fn work_while_closed(entries: [Entry], closed_lines: Map<time.Date, Int>) -> List<(Int, Fault)> {
+  entries.filter_map(
+    entry => (entry.line, Fault.work_while_closed(try closed_lines.get(entry.date)))
+  )
+}
+
 // Each floor's records are put in order of day and trade, and repeats are dropped.
 fn logs_of(entries: [Entry], dates: Calendar, floor_count: Size) -> List<FloorLog> {
   var tower = List.filled(floor_count, List<Visit>())
@@ -115,7 +149,7 @@ fn logs_of(entries: [Entry], dates: Calendar, floor_count: Size) -> List<FloorLo
   tower.map(visits => FloorLog(visits))
 }
 
-// The records are in order of date, floor and trade.
+// The records are in order of date, floor and trade, with the closed days among them.
 pub fn Records.write(self) -> Text {
   var placed = List<(Floor, Visit)>()
   for floor, log in @logs {
@@ -125,10 +159,19 @@ pub fn Records.write(self) -> Text {
   placed.sort_by(((floor, visit)) => (visit.day, floor, Int(visit.trade)))
 
   var text = "{@name},{@logs.size}\n"
+  var closed = @closed_dates.keys().sorted().reversed()
   for (floor, visit) in placed {
+    date = @dates.date(visit.day)
+    while closed.last() is some(earlier) and earlier < date {
+      text.add("{earlier},closed\n")
+      _ = closed.pop()
+    }
+
     mark = if visit.is_done { ",done" } else { "" }
-    text.add("{@dates.date(visit.day)},{floor + 1},{visit.trade.label}{mark}\n")
+    text.add("{date},{floor + 1},{visit.trade.label}{mark}\n")
   }
+
+  for later in reverse closed { text.add("{later},closed\n") }
 
   text
 }

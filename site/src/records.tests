@@ -3,7 +3,7 @@ import ./findings { Findings }
 import ./sites { Site }
 import ./survey { Survey }
 import ./tallies
-import ./sketches { floor_log, quay_lane }
+import ./sketches { dock_street, floor_log, quay_lane }
 
 fn refusal_of(text: Str) -> Refusal? {
   _ = read(text) catch refusal { return refusal }
@@ -130,6 +130,55 @@ test "records are saved once each, by date, floor and trade" {
 
     """
   expect read(quay_lane).write() == "{quay_lane}\n"
+}
+
+test "a closed line may be as untidy as any other, and come anywhere" {
+  lines = dock_street.lines()[1..]
+  records = each(
+    lines.reversed().join("\n"),
+    (lines + lines).join("\r\n"),
+    lines.join("\n").upper_ascii(),
+    lines.join(",, ,\n\n").replace(",", " ,\t"),
+  )
+  expect read("Dock Street,4\n{records}").write() == "{dock_street}\n"
+}
+
+test "a closed line's date is checked, and nobody can have worked on it" {
+  (added, line, fault) = each(
+    ("2026-12-25,3,Wiring", 20, Fault.work_while_closed(17)),
+    ("2026-12-26,closed", 20, Fault.weekend),
+    ("2026-12-32,closed", 20, Fault.impossible_date),
+    ("2026-12-29,2,closed", 20, Fault.unknown_trade),
+    ("2026-12-29,closed,done", 20, Fault.malformed),
+    ("2026-12-29,shut", 20, Fault.malformed),
+    (",closed", 20, Fault.malformed),
+    ("2026-12-30,closed", 19, Fault.work_while_closed(20)),
+    ("2026-12-26,closed\n2026-12-30,closed\n2026-12-30,closed", 19, Fault.work_while_closed(21)),
+  )
+  expect refusal_of("{dock_street}\n{added}") == :bad_line(line, fault)
+}
+
+test "closed lines alone are no records" {
+  expect refusal_of("Dock Street,4\n{dock_street.lines()[15..18].join("\n")}") == :no_records
+}
+
+test "closed days that are far outside the records move nothing, and are kept" {
+  (first, last) = ("0000-01-03,closed", "9999-12-31,closed")
+  (plain, found) = (read(dock_street), read("{dock_street}\n{last}\n{first}"))
+  expect found.dates == plain.dates and found.logs == plain.logs
+  expect found.write().lines() == ["Dock Street,4", first] + dock_street.lines()[1..] + [last]
+}
+
+// The work is on the Wednesdays of the second and third weeks.
+type Weekday = Int where 0 <= it < 20
+
+test "any closed days are saved once each, in date order, and open again" (days: List<Weekday>) {
+  work = [7, 12].map(day => "{calendar.made_up.date(day)},1,Paint")
+  closed =
+    days.filter(day => day != 7 and day != 12).map(day => "{calendar.made_up.date(day)},closed")
+  opened = read("A,1\n{(closed + work).join("\n")}")
+  expect opened.write() == "A,1\n{Set.of(closed + work).keys().sorted().join("\n")}\n"
+  expect read(opened.write()) == opened
 }
 
 // A replay that starts late has a later week 1 when it's opened again, so this goes by dates.

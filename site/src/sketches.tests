@@ -33,3 +33,26 @@ pub const quay_lane = """
   2025-09-18,1,Plaster,done
   2025-09-22,3,Concrete
   """
+
+// A job that's under way, and was closed over Christmas.
+pub const dock_street = """
+  Dock Street,4
+  2026-12-03,1,Concrete
+  2026-12-04,1,Concrete,done
+  2026-12-07,2,Concrete
+  2026-12-08,2,Concrete,done
+  2026-12-09,3,Concrete
+  2026-12-10,3,Concrete,done
+  2026-12-11,1,Wiring,done
+  2026-12-14,1,Plaster
+  2026-12-15,1,Plaster
+  2026-12-16,1,Plaster
+  2026-12-17,1,Plaster
+  2026-12-18,1,Plaster,done
+  2026-12-22,2,Wiring
+  2026-12-23,2,Wiring
+  2026-12-24,closed
+  2026-12-25,closed
+  2026-12-28,closed
+  2026-12-30,2,Wiring,done
+  """

@@ -190,12 +190,13 @@ fn fault_in_line(fault: Fault) -> Text {
   match fault {
     :malformed_heading => "should be the site's name and its floors, as in “Elm Wharf,4”"
     :impossible_tower => "should give the tower from 1 to {records.most_floors} floors"
-    :malformed => "should be “date,floor,trade” or “date,floor,trade,done”"
+    :malformed => "should be “date,floor,trade” or “date,floor,trade,done”, or else “date,closed”"
     :unknown_trade => "has an unknown trade. The trades are {trade_names(Trade.all)}"
     :outside_tower(count) =>
       "has a floor outside the tower, which has {count.with_noun("floor", "floors")}"
     :impossible_date => "has an impossible date. Write the year, month and day, as in 2026-09-07"
     :weekend => "is dated on a weekend, and only Monday to Friday are counted"
     :after_done(line) => "is dated after that trade was done on that floor, on line {line}"
+    :work_while_closed(line) => "records work on a day that line {line} marks as closed"
   }
 }
