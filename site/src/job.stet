@@ -40,7 +40,7 @@ pub live week_count =
   calendar.weeks_to_cover(if @is_replay { max(@duration, @recorded.day_count) } else { @duration })
 
 pub live day_count = @week_count * calendar.days_in_week
-pub live shown = progress.survey_so_far(@logs, @day_count)
+pub live shown = progress.survey_so_far(@logs, @day_count, closed: @records.closed_days())
 pub live spells = @shown.spells()
 pub live overall = Findings(@shown, tallies.whole(@shown))
 

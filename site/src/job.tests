@@ -1,6 +1,7 @@
-// What the page shows of the foreman's own records. Quay Lane's figures were worked out by hand.
+// What the page shows of the foreman's own records. Quay Lane's and Dock Street's figures were
+// worked out by hand.
 import test_tabs { BrowserTab, css, open_tab, wait }
-import ./sketches { quay_lane }
+import ./sketches { dock_street, quay_lane }
 import ./steps { cause_counts, open_records, saved_text, submit_records }
 
 with test_tabs
@@ -119,7 +120,81 @@ test "Linden Court's painters answer for floor 8 until they've finished it" {
   expect tab.texts(css(".record span + span"))[5] == "Kept off floor 8 by the plasterers"
 }
 
+test "Dock Street's closed days are wasted, and aren't held against the crews" {
+  tab = open_records(dock_street)
+  expect tab.is_visible("Where 54 floor-days went")
+  expect cause_counts(tab) == ["15", "15", "1", "14", "9"]
+  expect tab.texts(css(".waste b")) == ["24 floor-days"]
+  expect held_back(tab, :wiring) == ["Most days were lost waiting for Wiring", "13 + 5"]
+  expect held_back(tab, :screed)[1] == "2 + 0"
+  expect pace(tab)[0] == "Wiring and Plaster tied for setting the pace"
+  expect pace(tab)[1].starts_with("Each took 5.0 days a floor.")
+  expect tab.texts(css(".summary"))[0] == "Worked 6 days, and spent 11 off site."
+
+  // The three crews that have started have 17, 11 and 10 days, and worked 15 of them.
+  expect tab.texts(css(".headline h2"))
+    == ["The crews worked 39% of their days. The floors stood empty for 72% of theirs."]
+}
+
+test "on Christmas Day the built floors are closed, and the table's spells stop short of it" {
+  tab = open_records(dock_street)
+  tab.type("Day", "19")
+  expect tab.texts(css(".date")) == ["Fri 25 Dec"]
+  expect tab.texts(css(".storey:has([data-cause=closed])")) == ["1", "2", "3"]
+  expect tab.texts(css(".storey:has(.unbuilt)")) == ["4"]
+  expect tab.texts(css(".record span + span")) == List.filled(6, "Site closed")
+  expect tab.texts(css("tbody tr")) == [
+    "Floor 2 Tue 15 Dec 5 Wiring Next crew elsewhere",
+    "Floor 3 Thu 17 Dec 5 Wiring Next crew elsewhere",
+    "Floor 1 Tue 29 Dec 2 so far Screed Next crew elsewhere",
+    "Floor 3 Tue 29 Dec 2 so far Wiring Next crew elsewhere",
+    "Floor 2 Tue 29 Dec 1 Wiring Left unfinished",
+  ]
+}
+
+test "a brush counts its own closed days, and keeps the fifth cause if it has none" {
+  tab = open_records(dock_street)
+  tab.visit("/?site=mine&floors=2-4&weeks=4-4")
+  expect cause_counts(tab) == ["2", "0", "0", "4", "4"] and held_back(tab, :wiring)[1] == "4 + 3"
+  tab.visit("/?site=mine&weeks=1-1")
+  expect cause_counts(tab) == ["2", "0", "0", "0", "0"]
+}
+
+test "with no closed day in its count, Dock Street has no fifth cause" {
+  open_throughout = dock_street.lines().filter(line => not line.ends_with("closed")).join("\n")
+  tab = open_records(open_throughout)
+  expect cause_counts(tab) == ["15", "15", "4", "20"] and held_back(tab, :wiring)[1] == "19 + 8"
+  expect pace(tab)[0] == "Wiring set the pace"
+  expect pace(tab)[1].starts_with("The electricians took 6.5 days a floor.")
+  expect tab.count(css("[data-cause=closed]")) == 0
+  before = tab.screen()
+  submit_records(tab, "{open_throughout}\n2026-11-27,closed\n2026-12-31,closed")
+  expect tab.screen() == before
+}
+
+test "an untidy closed line that's given twice is counted and saved once" {
+  tab = open_records(dock_street + "\n 2026-12-29 , CLOSED,,".repeat(2))
+  expect cause_counts(tab) == ["15", "15", "0", "12", "12"]
+  expect pace(tab)[0] == "Plaster set the pace" and pace(tab)[1].contains("Wiring is next, at 4.5.")
+  expect saved_text(tab).lines()[17..]
+    == ["2026-12-28,closed", "2026-12-29,closed", "2026-12-30,2,Wiring,done"]
+}
+
+test "closed days outside the count are kept, and have no effect until the records reach them" {
+  tab = open_records(dock_street)
+  before = tab.screen()
+  submit_records(tab, "{dock_street}\n2027-01-01,closed\n2029-12-25,closed\n2026-11-27,closed")
+  expect tab.screen() == before and tab.has_text(css(".under-way"), "Wed 30 Dec, in week 5,")
+  saved = saved_text(tab)
+  lines = saved.lines()
+  expect lines.size == 22 and lines[1] == "2026-11-27,closed" and lines[21] == "2029-12-25,closed"
+
+  // That reaches New Year's Day, when the same three floors were closed.
+  submit_records(tab, "{saved}2027-01-04,4,Concrete")
+  expect cause_counts(tab)[4] == "12"
+}
+
 test "aimless use of own records breaks nothing" {
   set_time_limit(120s)
-  open_records(each(quay_lane, "Hut,1\n2026-03-02,1,Paint")).run_random_steps(40)
+  open_records(each(quay_lane, dock_street, "Hut,1\n2026-03-02,1,Paint")).run_random_steps(40)
 }

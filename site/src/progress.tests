@@ -52,23 +52,42 @@ fn untidy_job(seed: Int) -> List<Line> {
 }
 
 // Its first Monday is in one year, and most of its days are in the next.
-fn open_lines(lines: [Line]) -> Survey {
+fn date_of(day: Int) -> time.Date {
+  time.Date { year: 2025, month: 12, day: 22 }.plus_days(day.floor_div(5) * 7 + day.floor_mod(5))
+    else panic("it's only some weeks away")
+}
+
+fn open_lines(lines: [Line], closed: [Int] = []) -> Survey {
   var text = "Untidy Yard,5"
+  for day in closed { text.add("\n{date_of(day)},closed") }
   for line in lines {
-    date = time.Date { year: 2025, month: 12, day: 22 }.plus_days(line.day / 5 * 7 + line.day % 5)
-      else panic("it's only some weeks later")
-    text.add("\n{date},{line.floor + 1},{Trade.all[line.crew].name}")
+    text.add("\n{date_of(line.day)},{line.floor + 1},{Trade.all[line.crew].name}")
     if line.is_done { text.add(",done") }
   }
 
   opened = records.read(text) catch refusal { panic("it's refused as {refusal}") }
   expect (records.read(opened.write()) catch _ { none }) == opened
-  survey_so_far(opened.logs, 0)
+  survey_so_far(opened.logs, 0, closed: opened.closed_days())
 }
 
 test "an untidy job is counted as a walk through its days counts it" (seed: Int, ends: [u8; 2]) {
   lines = untidy_job(seed)
-  (tower, walked) = (open_lines(lines), walk.walk(lines, 5))
+  expect_same_count(open_lines(lines), walk.walk(lines, 5), ends)
+}
+
+// Some of the days are before week 1 or after the latest record.
+test "so is one that was closed on some of the days when nobody worked" (seed: Int, ends: [u8; 2]) {
+  lines = untidy_job(seed)
+  var rng = random.stream(seed, 1), closed = List<Int>(), walked = walk.walk(lines, 5)
+  for day in -10..100 {
+    if rng.chance(0.5) and lines.all(line => line.day != day) { closed.push(day) }
+  }
+
+  for day in closed { walked.close(day) }
+  expect_same_count(open_lines(lines, closed: closed), walked, ends)
+}
+
+fn expect_same_count(tower: Survey, walked: walk.Walk, ends: [u8; 2]) {
   expect tower.rows == walked.floors and tower.crew_rows == walked.crews
 
   floors = Span.between(ends[0] % 5, ends[1] % 5)

@@ -3,7 +3,7 @@ import time
 import unicode
 import ./calendar { Calendar }
 import ./crews { Floor }
-import ./floors { FloorLog, Visit }
+import ./floors { Day, FloorLog, Visit }
 import ./trades { Trade }
 
 pub const most_floors = 40
@@ -147,6 +147,12 @@ fn logs_of(entries: [Entry], dates: Calendar, floor_count: Size) -> List<FloorLo
   }
 
   tower.map(visits => FloorLog(visits))
+}
+
+// A date before week 1 has no number, so it's left out.
+pub fn Records.closed_days(self) -> Set<Day> {
+  first = @dates.date(0)
+  Set.of(@closed_dates.filter(date => date >= first).map(date => @dates.day_of(date)))
 }
 
 // The records are in order of date, floor and trade, with the closed days among them.

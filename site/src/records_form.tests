@@ -1,6 +1,6 @@
 import test_tabs { BrowserTab, css, open_tab, wait }
 import ./calendar
-import ./sketches { quay_lane }
+import ./sketches { dock_street, quay_lane }
 import ./steps { brushed, cause_counts, open_records, submit_records }
 import ./trades { Trade }
 
@@ -63,6 +63,14 @@ test "a refusal says where and why, and what was open and kept stays so" {
   expect tab.has_text(css("form [role=alert]"), "There are no records")
   tab.reload()
   expect is_quay_lane_open(tab)
+}
+
+test "work on a closed date is refused, and the closed line is named too" {
+  tab = open_records("{dock_street}\n2026-12-30,closed")
+  expect tab.texts(css("form [role=alert]"))
+    == ["Line 19 records work on a day that line 20 marks as closed."]
+  submit_records(tab, "{dock_street}\n2026-12-29,shut")
+  expect tab.has_text(css("form [role=alert]"), ", or else “date,closed”.")
 }
 
 test "the text comes back as it was written, and can be corrected or left alone" {

@@ -89,6 +89,15 @@ fn Walk.days_waited(self, here: [Line], floor: Int, crew: Int) -> Int {
   @crews[crew][left..came].count(it => it is (:blocked(_, _) | :waiting_to_dry(_)))
 }
 
+// This comes after the walk, since excuses are judged as if the site had been open.
+pub fn Walk.close(edit self, day: Int) {
+  if not (0 <= day < @crews[0].size) { return }
+  for edit diary in @crews { diary[day] = :closed }
+  for edit row in @floors {
+    if row[day] is not (:unbuilt | :done | :drying(_)) { row[day] = :closed }
+  }
+}
+
 // The pace setters, or none if it's too early. No test has over five floors, so a sixtieth is
 // exact.
 pub fn Walk.pace_setters(self, first: Int, end: Int) -> List<Trade>? {
