@@ -9,6 +9,7 @@
   --drying: light-dark(#5f9fcb, #5b9bc8);
   --unfinished: light-dark(#d9482f, #f0705a);
   --ready: light-dark(#e9a612, #d9a22b);
+  --closed: light-dark(#6f6a7d, #948fa3);
 }
 
 html, body { background: var(--paper) }
@@ -36,6 +37,12 @@ html, body { background: var(--paper) }
 [data-cause="unfinished"] {
   --fill: repeating-linear-gradient(135deg, var(--unfinished) 0 1.5px, transparent 0 5px)
     light-dark(#fbd5cc, #4b231c);
+}
+
+[data-cause="closed"] {
+  --fill: linear-gradient(45deg, transparent 45%, var(--closed) 0 55%, transparent 0) 0 0 / 8px 8px,
+    linear-gradient(135deg, transparent 45%, var(--closed) 0 55%, transparent 0) 0 0 / 8px 8px
+    light-dark(#e3e1e8, #302e36);
 }
 
 main {

@@ -45,6 +45,12 @@ pub view EmptyRooms() {
   var query = data_table.Query { page_size: 10 }
   live rows = waits.wasted_spells(job.spells, brush.region).map(spell => row_for(spell))
   live longest = @rows.map(wait => wait.days).max() else 0
+  live if_empty = if brush.found.floors.closed > 0 {
+    "No day was wasted here while the site was open."
+  } else {
+    "No day was wasted here."
+  }
+
   live table = data_table.table(
     @rows,
     wait => "{wait.floor}-{wait.from}",
@@ -62,11 +68,12 @@ pub view EmptyRooms() {
   <header><h2>"Where rooms stood empty"</h2></header>
   <p class="muted">
     "Every wasted spell on {words.region_name(brush.floors, brush.weeks)}. Drying isn't waste, so it isn't listed."
+    if job.has_closed_days { " Closed days aren't listed either, since no trade answers for them." }
   </p>
   <data_table.Table
     table={@table}
     label="Wasted spells"
-    empty="No day was wasted here."
+    empty={@if_empty}
     cards={false}
     class="waits"
   >

@@ -194,6 +194,44 @@ test "closed days outside the count are kept, and have no effect until the recor
   expect cause_counts(tab)[4] == "12"
 }
 
+// Floors 1 to 3 are closed on days 18 to 20 of the chart's 25.
+test "closed days are shaded and explained on the chart, and picked out for no trade" {
+  tab = open_records(dock_street)
+  expect tab.texts(css(".chart-heading .key li"))
+    == ["Drying", "Left unfinished", "Next crew elsewhere", "Site closed"]
+  expect tab.texts(css(".cause"))[4]
+    == "Site closed Nobody could work, so no trade is blamed. 9 17%"
+  plot = tab.bounding_box(css(".lines"))
+  days = tab.bounding_boxes(css(".spell[data-cause=closed]")).map(box => {
+    (((box.x - plot.x) / plot.width * 25.0).round(), (box.width / plot.width * 25.0).round())
+  })
+
+  expect days == List.filled(3, (18.0, 3.0))
+  expect tab.texts(css(".floor-bar")) == ["12", "13", "14", "0"]
+  expect steps.bar_parts(tab, ".floor-bar:nth-of-type(2) .parts", 14) == "4 1 5 3"
+  tab.point_at(css(".plot .surface"), plot.width * 19.5 / 25.0, plot.height * 2.5 / 4.0)
+  expect tab.texts(css(".readout"))
+    == ["Floor 2 · Fri 25 Dec The site was closed, which is put down to no trade."]
+  tab.click(css(".holdup[data-trade=wiring]"))
+  expect tab.count(css(".spell.dim[data-cause=closed]")) == 3
+}
+
+// The concrete dries from Tuesday to Friday, so only the Monday is lost.
+test "where the only waste is a closed day, the page doesn't say that there was none" {
+  tab = open_records(
+    "Hut,1\n2026-03-02,1,Concrete,done\n2026-03-06,closed\n2026-03-09,closed\n2026-03-10,1,Wiring"
+  )
+  expect cause_counts(tab) == ["2", "4", "0", "0", "1"]
+  expect tab.texts(css(".held-back :is(h2, p)"))
+    == ["Nobody held anyone up", "The only days lost here were those when the site was closed."]
+  expect tab.is_visible("No day was wasted here while the site was open.")
+  expect tab.screen().contains("Closed days aren't listed either, since no trade answers for them.")
+  tab.type("Last week", "1")
+  expect tab.is_visible("Every day here was spent working or drying.")
+  expect tab.is_visible("No day was wasted here.")
+    and tab.texts(css(".waste b")) == ["0 floor-days"]
+}
+
 test "aimless use of own records breaks nothing" {
   set_time_limit(120s)
   open_records(each(quay_lane, dock_street, "Hut,1\n2026-03-02,1,Paint")).run_random_steps(40)

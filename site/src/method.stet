@@ -37,6 +37,10 @@ pub view Method() {
       "A trade finishes a floor only when a record says “done”. Until then its idle days there are left unfinished, and its drying hasn't begun. The latest record's date ends the count, and later records never change what a floor was doing on a day that's been counted."
     </p>
     <p>
+      <b>"When the site was closed. "</b>
+      "In your own records, a line “date,closed” marks such a day. Unbuilt and done floors stay so, and a drying floor goes on drying. Every other floor is “Site closed”, which is waste but is put down to no trade. The day is in no crew's days, so it doesn't count towards the pace. Excuses on other days are judged as if the site had been open."
+    </p>
+    <p>
       <b>"Your own records. "</b>
       "They stay in this browser, and a link to the page doesn't carry them. “Save records” downloads whichever site or replay is open, in the form that “My records” opens."
     </p>

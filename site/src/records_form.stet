@@ -75,6 +75,14 @@ view Example() {
       "The first line is the site's name and its floors. Each other line is a date, a floor and a trade, with "
       <code>",done"</code> " on the day that the trade finished that floor."
     </p>
+    <p>
+      "For each day when the site was closed, add a line such as " <code>"2026-09-17,closed"</code>
+      ". No trade is blamed for that day."
+    </p>
+    <p>
+      "Records that begin partway through a job still need the earlier trades' " <code>"done"</code>
+      " lines."
+    </p>
     <p>"The trades are {words.trade_names(Trade.all)}."</p>
     <p>"Your records stay in this browser, and aren't sent anywhere."</p>
   </aside>

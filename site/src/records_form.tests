@@ -23,6 +23,18 @@ test "with no records kept, it asks for them, and shows an example that can be o
   expect tab.has_text(css(".headline"), "Elm Wharf") and tab.count(css("form")) == 0
 }
 
+test "the closed line is explained beside the example and in the footer" {
+  tab = open_tab("/?site=mine")
+  expect tab.has_text(css("aside"), "add a line such as 2026-09-17,closed.")
+  expect tab.has_text(
+    css("aside"),
+    "partway through a job still need the earlier trades' done lines",
+  )
+  expect tab.has_text(css(".method"), "a line “date,closed” marks such a day")
+  submit_records(tab, "{example}\n2026-09-17,closed")
+  expect cause_counts(tab)[4] == "2"
+}
+
 test "the records outlast a reload with their brush, and a visit to another site" {
   tab = open_records(quay_lane)
   tab.type("First floor", "2")

@@ -43,6 +43,8 @@ view WhoHeldOthersBack() {
     for holdup in @waited_for key holdup.trade { <p>{words.evidence(holdup)}</p> }
     if brush.found.floors.total() == 0 {
       <p>"None of these floors was under way in these weeks."</p>
+    } else if @waited_for.is_empty() and brush.found.floors.closed > 0 {
+      <p>"The only days lost here were those when the site was closed."</p>
     } else if @waited_for.is_empty() {
       <p>"Every day here was spent working or drying."</p>
     }
