@@ -68,7 +68,9 @@ pub view EmptyRooms() {
   <header><h2>"Where rooms stood empty"</h2></header>
   <p class="muted">
     "Every wasted spell on {words.region_name(brush.floors, brush.weeks)}. Drying isn't waste, so it isn't listed."
-    if job.has_closed_days { " Closed days aren't listed either, since no trade answers for them." }
+    if job.has_closed_days {
+      " Closed days aren't listed either, since no trade answers for them."
+    }
   </p>
   <data_table.Table
     table={@table}

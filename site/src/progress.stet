@@ -1,4 +1,5 @@
 // How far a job has got, and where its count ends.
+import ./crews
 import ./floors { Day, FloorLog, is_marked_done }
 import ./plans
 import ./survey { Survey }
@@ -17,6 +18,11 @@ pub fn survey_so_far(logs: [FloorLog], chart_days: Size, closed: Set<Day> = Set(
   claim every log in logs {
     every visit in log.visits { visit.day < result.day_count }
   }
+
+  // The closed days have no say in where the count ends.
+  spec end = plans.duration(logs)
+  claim result.day_count
+    == (if every log in logs { log.status(end) == :done } { max(chart_days, end) } else { end })
 
   // A closed day counts just if the records have reached it.
   claim every day: Day {
@@ -39,6 +45,16 @@ pub fn survey_so_far(logs: [FloorLog], chart_days: Size, closed: Set<Day> = Set(
 
   recorded_days = plans.duration(logs)
   is_over = logs.all(log => log.status(recorded_days) == :done)
+
+  // If the floors are all done by then, no crew has anything left to do on any later day.
+  prove every day: Day {
+    if is_over and day >= recorded_days {
+      every trade: Trade {
+        crews.crew_status(logs, trade, day) is (:finished | :not_started)
+      }
+    }
+  }
+
   day_count = if is_over { max(chart_days, recorded_days) } else { recorded_days }
   Survey(logs, day_count, closed: closed.filter(day => day < recorded_days))
 }

@@ -42,7 +42,8 @@ pub fn brushed(tab: BrowserTab) -> Text {
   tab.texts(css(".span-slider b")).join(", ").lower_ascii()
 }
 
-// The days of work, of drying, left unfinished, with the next crew elsewhere, and closed if any are.
+// The days of work, of drying, left unfinished, with the next crew elsewhere, and closed if any
+// are.
 pub fn cause_counts(tab: BrowserTab) -> List<Text> { tab.texts(css(".cause b")) }
 
 // The widths of the parts of a bar that show, where the whole bar stands for `full` days.

@@ -49,6 +49,26 @@ pub fn Survey.crew_status(self, trade: Trade, day: Day) -> CrewStatus {
   @crew_rows[Int(trade)][day]
 }
 
+// Marking a day closed leaves nobody charged with it, and changes no other day's status or blame.
+pub proof fn closing_changes_one_day(before: Survey, after: Survey, marked: Day) {
+  require identical(after.logs, before.logs) and after.day_count == before.day_count
+  require every day: Day {
+    after.closed.has(day) == (before.closed.has(day) or day == marked)
+  }
+
+  claim every floor, row in after.rows {
+    every day, status in row {
+      if day == marked { status.blamed() is none } else { status == before.rows[floor][day] }
+    }
+  }
+
+  claim every crew, row in after.crew_rows {
+    every day, status in row {
+      if day == marked { status == :closed } else { status == before.crew_rows[crew][day] }
+    }
+  }
+}
+
 // An unbroken run of days on which a floor had one status.
 pub data Spell { floor: Floor, status: Status, first_day: Day, days: Size }
 
