@@ -158,6 +158,22 @@ test "a closed line's date is checked, and nobody can have worked on it" {
   expect refusal_of("{dock_street}\n{added}") == :bad_line(line, fault)
 }
 
+test "of any lines of work and closed lines, the first bad one is refused" (
+  rows: List<(Few, Bool)>,
+) {
+  lines = rows.map(
+    ((day, is_closed)) => "2025-09-0{day + 3},{if is_closed { "closed" } else { "1,Paint" }}"
+  )
+  first_bad =
+    rows.find_where(((day, is_closed)) => day == 3 or (not is_closed and rows.has((day, true))))
+  refusal = refusal_of("A,1\n{lines.join("\n")}")
+  if first_bad is some(index) {
+    expect refusal is some(:bad_line(line, _)) and line == index + 2
+  } else {
+    expect refusal == if rows.all(row => row.1) { Refusal.no_records } else { none }
+  }
+}
+
 test "closed lines alone are no records" {
   expect refusal_of("Dock Street,4\n{dock_street.lines()[15..18].join("\n")}") == :no_records
 }

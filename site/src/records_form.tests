@@ -175,3 +175,21 @@ test "every trade on all 40 floors on every day of 104 weeks is opened, kept and
     and cause_counts(tab) == ["20,800", "0", "0", "0"]
   expect steps.saved_text(tab) == text
 }
+
+// Each floor has a day's work and four of drying, and the lowest has the last day's work too.
+test "40 floors that were closed for all 104 weeks and a century more are opened, kept and saved" {
+  set_time_limit(120s)
+  var text = "Long Wait,40\n"
+  for floor in 1..=40 { text.add("2026-03-02,{floor},Concrete,done\n") }
+  for day in 1..26_520 {
+    text.add("{calendar.made_up.date(day)},{if day == 519 { "1,Wiring" } else { "closed" }}\n")
+  }
+
+  tab = open_tab("/?site=mine")
+  tab.add_file("closed.csv", "text/csv", text.bytes)
+  tab.type(css("input[type=file]"), "closed.csv")
+  tab.reload()
+  expect brushed(tab) == "floors 1–40, weeks 1–104"
+    and cause_counts(tab) == ["41", "160", "0", "39", "20,560"]
+  expect steps.saved_text(tab) == text
+}
