@@ -7,7 +7,8 @@ pub spec fn times_covered(spells: [Spell], place: Place, status: Status) -> Int 
   spells.count(it => it.status == status and survey.covers(it, place.floor, place.day))
 }
 
-// Each is cut to the region, so their days add up to its waste. The longest come first.
+// Each is cut to the region, so their days add up to its waste, less the closed days. The longest
+// come first.
 pub fn wasted_spells(spells: [Spell], region: Region) -> List<Spell> {
   claim every spell in result { spell.status.blamed() is not none and spell.days > 0 }
 
