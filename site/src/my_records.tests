@@ -1,6 +1,8 @@
 // Kept records are replaced only by the foreman's editing of those very records, or once he agrees.
 import json
+import random
 import test_tabs { BrowserTab, css, open_tab }
+import ./calendar
 import ./sketches { dock_street }
 import ./steps { open_records, saved_text, submit_records }
 
@@ -60,4 +62,67 @@ test "lines that a tab hasn't heard of are safe too" {
   tab.store(:local, "records", json.encode<Text>(two_more), is_heard: false)
   tab.click("Open records")
   expect is_asking(tab) == is_changed and waste(tab) == "33 floor-days"
+}
+
+// One of several tabs, and what was kept when its question, if it has one, was put.
+data Desk { tab: BrowserTab, has_changed_field: Bool = false, asked_about: Text = "" }
+
+type Step = add_line | open | cancel
+
+fn kept_text(tab: BrowserTab) -> Text {
+  json.try_decode<Text>(tab.stored(:local, "records") else `""`) else panic("it's kept as JSON")
+}
+
+// Returns the text that the step offered to be kept, if any.
+fn Desk.take_step(edit self, step: Step, new_line: Str) -> Text? {
+  match step {
+    :add_line => {
+      @tab.type("Records", "{@tab.value("Records")}\n{new_line}")
+      @has_changed_field = true
+    }
+    :open => {
+      offered = @tab.value("Records")
+      @tab.click("Open records")
+      return offered
+    }
+    :cancel => @tab.click("Cancel")
+  }
+
+  none
+}
+
+// No line is written twice, and none is ever deleted from a field. So a kept line may only go if
+// the foreman says yes to a question that was put while it was kept.
+test "whatever three tabs do in turn, no kept line is lost without a yes" (seed: Int) {
+  set_time_limit(120s)
+  submit_records(open_tab("/?site=mine"), "Hut,1\n2026-03-02,1,Concrete")
+  var rng = random.new(seed), desks = List.filled_by(3, _ => Desk { tab: open_tab("/?site=mine") })
+  for turn in 1..=24 {
+    edit desk = desks[rng.below(3)]
+    if desk.tab.count(css("form")) == 0 {
+      desk.tab.click("Edit records")
+      desk.has_changed_field = false
+    }
+
+    before = kept_text(desk.tab)
+    if not desk.has_changed_field { expect desk.tab.value("Records") == before }
+    var given_up = ""
+    if is_asking(desk.tab) {
+      agrees = rng.chance(0.5)
+      desk.tab.click(if agrees { "Replace them" } else { "Keep them" })
+      if agrees { given_up = desk.asked_about } else { expect kept_text(desk.tab) == before }
+    } else {
+      step = [Step.add_line, :add_line, :open, :open, :cancel][rng.below(5)]
+      if desk.take_step(step, "{calendar.made_up.date(turn)},1,Concrete") is some(offered) {
+        // He's asked just if there's something to lose.
+        would_lose = before.lines().any(line => not offered.lines().has(line))
+        expect is_asking(desk.tab) == would_lose
+        expect kept_text(desk.tab) == if would_lose { before } else { offered }
+      }
+    }
+
+    desk.asked_about = before
+    after = kept_text(desk.tab)
+    expect before.lines().all(line => after.lines().has(line) or given_up.lines().has(line))
+  }
 }
