@@ -1,4 +1,5 @@
 import icons { Icon }
+import widgets/dialog
 import widgets/tabs
 import widgets/tooltips
 import ./address
@@ -17,6 +18,9 @@ import ./spotlight
 import ./verdict { Verdict }
 import ./what_if { WhatIf }
 import ./words
+
+// Nothing can write over the kept records without going through the check in `keep`.
+claim never uses Storage.set except [my_records.keep]
 
 var is_editing = false
 
@@ -73,7 +77,9 @@ view Page() {
     </header>
     if @is_editing or job.needs_records {
       <section class="panel" aria-label="Your records">
+        // A form that has been typed in stays open, even if another tab keeps the first records.
         <RecordsForm
+          on.change={@is_editing = true}
           on.open={
             start_afresh()
             stop_editing()
@@ -85,6 +91,7 @@ view Page() {
     if not job.needs_records { <Dashboard/> }
     <Method/>
     <tooltips.Tooltips/>
+    <dialog.ConfirmDialog/>
   </main>
 }
 

@@ -64,6 +64,36 @@ test "lines that a tab hasn't heard of are safe too" {
   expect is_asking(tab) == is_changed and waste(tab) == "33 floor-days"
 }
 
+test "a yes doesn't cover lines that were kept after the question was put" {
+  (first, second) = (editing(dock_street), open_tab("/?site=mine"))
+  first.type("Records", one_more)
+  submit_records(second, "{dock_street}\n2026-12-31,closed")
+  first.click("Open records")
+  submit_records(second, two_more)
+  first.click("Replace them")
+  expect is_asking(first) and waste(second) == "33 floor-days"
+}
+
+test "a field follows a text that was kept with Windows line ends" {
+  tab = open_tab("/?site=mine")
+  tab.store(:local, "records", json.encode<Text>(dock_street.replace("\n", "\r\n")))
+  tab.click("Edit records")
+  submit_records(open_tab("/?site=mine"), two_more)
+  expect tab.value("Records") == two_more
+}
+
+test "records that the browser had no room for are still the ones that are edited" {
+  tab = open_records(dock_street)
+  tab.set_storage_full(true)
+  submit_records(tab, two_more)
+  tab.click("Edit records")
+  tab.click("Open records")
+  expect not is_asking(tab) and waste(tab) == "33 floor-days"
+  tab.set_storage_full(false)
+  submit_records(tab, one_more)
+  expect not is_asking(tab) and kept_text(tab) == one_more
+}
+
 // One of several tabs, and what was kept when its question, if it has one, was put.
 data Desk { tab: BrowserTab, has_changed_field: Bool = false, asked_about: Text = "" }
 
@@ -93,10 +123,11 @@ fn Desk.take_step(edit self, step: Step, new_line: Str) -> Text? {
 
 // No line is written twice, and none is ever deleted from a field. So a kept line may only go if
 // the foreman says yes to a question that was put while it was kept.
-test "whatever three tabs do in turn, no kept line is lost without a yes" (seed: Int) {
+test "whatever three tabs do in turn, no kept line is lost without a yes" {
   set_time_limit(120s)
   submit_records(open_tab("/?site=mine"), "Hut,1\n2026-03-02,1,Concrete")
-  var rng = random.new(seed), desks = List.filled_by(3, _ => Desk { tab: open_tab("/?site=mine") })
+  var rng = random.new(each(1..=6))
+  var desks = List.filled_by(3, _ => Desk { tab: open_tab("/?site=mine") })
   for turn in 1..=24 {
     edit desk = desks[rng.below(3)]
     if desk.tab.count(css("form")) == 0 {

@@ -2,6 +2,7 @@
 import icons { Icon }
 import uploads
 import extra/code_view
+import ./drafts { Draft }
 import ./my_records
 import ./trades { Trade }
 import ./words
@@ -17,36 +18,49 @@ const example = """
   2026-09-21,3,Concrete
   """
 
-pub view RecordsForm(on.open, on.cancel) {
-  var draft = my_records.text
+pub view RecordsForm(on.change, on.open, on.cancel) {
+  var draft = Draft.of_kept(my_records.text)
   var problem: Text? = none
 
+  task follow_kept_text {
+    restart on my_records.text
+
+    @draft = @draft.following(my_records.text)
+  }
+
+  task report_change {
+    run while @draft.is_changed()
+
+    on.change()
+  }
+
   fn open_draft() {
-    my_records.keep(@draft) catch refusal {
+    @problem = none
+    is_kept = await my_records.keep(@draft) catch refusal {
       @problem = words.refusal(refusal)
       return
     }
 
-    on.open()
+    if is_kept { await on.open() }
   }
 
   action open_file(file: File) {
     restart if running
 
     if await Files.read_text(file) is some(text) {
-      @draft = text
-      open_draft()
+      @draft.text = text
+      await open_draft()
     } else {
       @problem = "That file couldn't be read as text. Save it as CSV, in UTF-8."
     }
   }
 
-  <form class="records-form" on.submit={open_draft()}>
+  <form class="records-form" on.submit={await open_draft()}>
     <uploads.DropZone on.files={if value.first() is some(file) { open_file(file) }}>
       <h2>"Paste your records, or choose a file"</h2>
       // Escape frees the Tab key here, so it mustn't clear the brush too.
       <div on.keydown.escape={event.stop_propagation()}>
-        <code_view.CodeField id="records" aria-label="Records" value={edit @draft}/>
+        <code_view.CodeField id="records" aria-label="Records" value={edit @draft.text}/>
       </div>
       if @problem is some(problem) { <p class="alert danger" role="alert">{problem}</p> }
       <div class="row">
