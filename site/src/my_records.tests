@@ -3,7 +3,7 @@ import json
 import random
 import test_tabs { BrowserTab, css, open_tab }
 import ./calendar
-import ./sketches { dock_street }
+import ./sketches { dock_street, twin_yard }
 import ./steps { open_records, saved_text, submit_records }
 
 with test_tabs
@@ -92,6 +92,48 @@ test "records that the browser had no room for are still the ones that are edite
   tab.set_storage_full(false)
   submit_records(tab, one_more)
   expect not is_asking(tab) and kept_text(tab) == one_more
+}
+
+fn offer_file(tab: BrowserTab, text: Str, is_dropped: Bool = false) {
+  tab.add_file("site.csv", "text/csv", text.bytes)
+  if is_dropped {
+    tab.drop_files(css(".drop-zone"), ["site.csv"])
+  } else {
+    tab.type(css("input[type=file]"), "site.csv")
+  }
+}
+
+test "a chosen or dropped file asks before it replaces the kept records, and names their site" {
+  set_time_limit(120s)
+  (is_dropped, agrees) = (each(false, true), each(false, true))
+  tab = editing(dock_street)
+  tab.type("Records", one_more)
+  offer_file(tab, twin_yard, is_dropped: is_dropped)
+  expect tab.has_text(css("dialog"), "Replace the kept records of Dock Street?")
+  tab.click(if agrees { "Replace them" } else { "Keep them" })
+  if not agrees { expect tab.value("Records") == one_more }
+  tab.reload()
+  expect tab.has_text(css(".headline"), if agrees { "Twin Yard is" } else { "Dock Street is" })
+}
+
+test "a refused file asks once it has been corrected in the field" {
+  tab = editing(dock_street)
+  offer_file(tab, twin_yard.replace("Twin Yard,2", "Twin Yard,41"))
+  expect not is_asking(tab) and tab.has_text(css("form [role=alert]"), "Line 1 should give")
+  submit_records(tab, twin_yard)
+  expect tab.has_text(css("dialog"), "Replace the kept records of Dock Street?")
+  tab.click("Keep them")
+  expect tab.value("Records") == twin_yard and tab.count(css("form [role=alert]")) == 0
+  expect kept_text(tab) == dock_street
+}
+
+test "a file opens at once if no records are kept, or if it's the kept text" {
+  tab = open_tab("/?site=mine")
+  offer_file(tab, twin_yard)
+  expect not is_asking(tab) and tab.has_text(css(".headline"), "Twin Yard is")
+  tab.click("Edit records")
+  offer_file(tab, twin_yard)
+  expect not is_asking(tab) and tab.count(css("form")) == 0
 }
 
 // One of several tabs, and what was kept when its question, if it has one, was put.

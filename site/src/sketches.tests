@@ -56,3 +56,18 @@ pub const dock_street = """
   2026-12-28,closed
   2026-12-30,2,Wiring,done
   """
+
+// The electricians spend four days on both floors.
+pub const twin_yard = """
+  Twin Yard,2
+  2027-01-04,1,Concrete,done
+  2027-01-05,2,Concrete,done
+  2027-01-12,1,Wiring
+  2027-01-12,2,Wiring
+  2027-01-13,1,Wiring
+  2027-01-13,2,Wiring
+  2027-01-14,1,Wiring
+  2027-01-14,2,Wiring
+  2027-01-15,1,Wiring,done
+  2027-01-15,2,Wiring,done
+  """
