@@ -139,7 +139,9 @@ test "a file opens at once if no records are kept, or if it's the kept text" {
 // One of several tabs, and what was kept when its question, if it has one, was put.
 data Desk { tab: BrowserTab, has_changed_field: Bool = false, asked_about: Text = "" }
 
-type Step = add_line | open | cancel
+type Step = add_line | open | cancel | choose_file | drop_refused_file
+
+const likely_steps = Step.all.list() + [Step.add_line, :add_line, :open, :open, :open]
 
 fn kept_text(tab: BrowserTab) -> Text {
   json.try_decode<Text>(tab.stored(:local, "records") else `""`) else panic("it's kept as JSON")
@@ -153,17 +155,26 @@ fn Desk.take_step(edit self, step: Step, new_line: Str) -> Text? {
       @has_changed_field = true
     }
     :open => {
-      offered = @tab.value("Records")
+      offered = @tab.value("Records").replace("Hut,41", "Hut,1")
+      if offered != @tab.value("Records") { @tab.type("Records", offered) }
       @tab.click("Open records")
       return offered
     }
     :cancel => @tab.click("Cancel")
+    :choose_file => {
+      offer_file(@tab, "Hut,1\n{new_line}")
+      return "Hut,1\n{new_line}"
+    }
+    :drop_refused_file => {
+      offer_file(@tab, "Hut,41\n{new_line}", is_dropped: true)
+      @has_changed_field = true
+    }
   }
 
   none
 }
 
-// No line is written twice, and none is ever deleted from a field. So a kept line may only go if
+// No line is written twice, and none is ever deleted by hand. So a kept line may only go if
 // the foreman says yes to a question that was put while it was kept.
 test "whatever three tabs do in turn, no kept line is lost without a yes" {
   set_time_limit(120s)
@@ -185,7 +196,7 @@ test "whatever three tabs do in turn, no kept line is lost without a yes" {
       desk.tab.click(if agrees { "Replace them" } else { "Keep them" })
       if agrees { given_up = desk.asked_about } else { expect kept_text(desk.tab) == before }
     } else {
-      step = [Step.add_line, :add_line, :open, :open, :cancel][rng.below(5)]
+      step = likely_steps[rng.below(likely_steps.size)]
       if desk.take_step(step, "{calendar.made_up.date(turn)},1,Concrete") is some(offered) {
         // He's asked just if there's something to lose.
         would_lose = before.lines().any(line => not offered.lines().has(line))
