@@ -69,6 +69,9 @@ main {
   font-weight: 700;
 }
 
+/* A question names a site, and that may be one long word. */
+dialog { overflow-wrap: anywhere }
+
 .board { display: grid; grid-template-columns: minmax(0, 1fr) 21.5rem; gap: 1rem }
 
 @media (width < 64rem) {

@@ -24,7 +24,7 @@ pub fn keep(offered: Draft) -> Bool {
   var given_up: Text? = none
   while not draft.may_replace(@text) and given_up != @text {
     given_up = @text
-    if not await agrees_to_replace() { return false }
+    if not await agrees_to_replace(draft) { return false }
     @slot.read_again()
   }
 
@@ -32,14 +32,22 @@ pub fn keep(offered: Draft) -> Bool {
   true
 }
 
-fn agrees_to_replace() -> Bool {
+fn agrees_to_replace(draft: Draft) -> Bool {
+  title = if @kept is some(site) {
+    "Replace the kept records of {site.name}?"
+  } else {
+    "Replace the kept records?"
+  }
+
+  detail = if draft.basis is none {
+    "This browser keeps one site's records, so the file would take their place for good."
+  } else {
+    "They've changed since you began editing, and those changes would be lost."
+  }
+
   await dialog.confirm(
-    if @kept is some(site) {
-      "Replace the kept records of {site.name}?"
-    } else {
-      "Replace the kept records?"
-    },
-    detail: "They've changed since you began editing, and those changes would be lost.",
+    title,
+    detail: detail,
     accept: "Replace them",
     decline: "Keep them",
     is_destructive: true,

@@ -136,6 +136,25 @@ test "a file opens at once if no records are kept, or if it's the kept text" {
   expect not is_asking(tab) and tab.count(css("form")) == 0
 }
 
+test "kept text that can't be opened isn't lost to a file without a yes either" {
+  tab = open_tab("/?site=mine")
+  tab.store(:local, "records", `"Quay Lane,99"`)
+  offer_file(tab, twin_yard)
+  expect tab.has_text(css("dialog"), "Replace the kept records?")
+}
+
+test "the question fits a phone, Escape only declines it, and the file can be chosen again" {
+  tab = editing(dock_street.replace("Dock Street", "Dock".repeat(40)))
+  tab.resize(320, 740)
+  tab.type("First floor", "2")
+  offer_file(tab, twin_yard)
+  expect not tab.overflows_horizontally(css("dialog"))
+  tab.press("escape")
+  expect not is_asking(tab) and steps.brushed(tab) == "floors 2–4, weeks 1–5"
+  tab.type(css("input[type=file]"), "site.csv")
+  expect is_asking(tab)
+}
+
 // One of several tabs, and what was kept when its question, if it has one, was put.
 data Desk { tab: BrowserTab, has_changed_field: Bool = false, asked_about: Text = "" }
 

@@ -20,6 +20,7 @@ const example = """
 
 pub view RecordsForm(on.change, on.open, on.cancel) {
   var draft = Draft.of_kept(my_records.text)
+  var chosen: File? = none
   var problem: Text? = none
 
   task follow_kept_text {
@@ -34,29 +35,31 @@ pub view RecordsForm(on.change, on.open, on.cancel) {
     on.change()
   }
 
-  fn open_draft() {
+  // A file only goes into the field if it needs correcting.
+  fn open_draft(take offered: Draft) {
     @problem = none
-    is_kept = await my_records.keep(@draft) catch refusal {
-      @problem = words.refusal(refusal)
+    is_kept = await my_records.keep(offered) catch refusal {
+      (@draft, @problem) = (offered, words.refusal(refusal))
       return
     }
 
     if is_kept { await on.open() }
   }
 
-  action open_file(file: File) {
-    restart if running
+  // The file button's own handler can't ask, since its question may be taken for a stale one.
+  task open_file {
+    restart on @chosen
 
+    file = @chosen else return
     if await Files.read_text(file) is some(text) {
-      @draft.text = text
-      await open_draft()
+      await open_draft(Draft.of_file(text))
     } else {
       @problem = "That file couldn't be read as text. Save it as CSV, in UTF-8."
     }
   }
 
-  <form class="records-form" on.submit={await open_draft()}>
-    <uploads.DropZone on.files={if value.first() is some(file) { open_file(file) }}>
+  <form class="records-form" on.submit={await open_draft(@draft)}>
+    <uploads.DropZone on.files={@chosen = value.first()}>
       <h2>"Paste your records, or choose a file"</h2>
       // Escape frees the Tab key here, so it mustn't clear the brush too.
       <div on.keydown.escape={event.stop_propagation()}>
@@ -68,7 +71,7 @@ pub view RecordsForm(on.change, on.open, on.cancel) {
         <uploads.FileButton
           accept=".csv,.txt,text/csv,text/plain"
           multiple={false}
-          on.files={if value.first() is some(file) { open_file(file) }}
+          on.files={@chosen = value.first()}
         >
           <Icon name={icons.file_up}/> "Choose a file"
         </uploads.FileButton>
