@@ -1,7 +1,7 @@
 // What the page shows of the foreman's own records. Quay Lane's and Dock Street's figures were
 // worked out by hand.
 import test_tabs { BrowserTab, css, open_tab, wait }
-import ./sketches { dock_street, quay_lane }
+import ./sketches { dock_street, quay_lane, twin_yard }
 import ./steps { cause_counts, open_records, saved_text, submit_records }
 
 with test_tabs
@@ -86,6 +86,24 @@ test "work out of sequence is counted once, in whichever order it's written" {
   forward = tab.screen()
   submit_records(tab, "{lines[0]}\n{lines[1..].reversed().join("\n")}")
   expect tab.screen() == forward
+}
+
+test "a crew on two floors has its days on either, and once on both" {
+  tab = open_records(twin_yard)
+  for (floors, days_a_floor) in [("2-2", "4.0"), ("1-1", "4.0"), ("1-2", "2.0")] {
+    tab.visit("/?site=mine&floors={floors}")
+    expect pace(tab)[0] == "Wiring set the pace"
+    expect pace(tab)[1]
+      .starts_with("The electricians took {days_a_floor} days a floor. Concrete is next, at 1.0.")
+    expect tab.texts(css(".summary"))[1].starts_with("Worked 4 days,")
+    expect tab.texts(css(".record span + span"))[1] == "At work on floor 1"
+  }
+}
+
+test "a day counts towards the pace though the crew was also on a floor that it hasn't finished" {
+  tab = open_records(twin_yard.replace("1,Wiring,done", "1,Wiring"))
+  expect pace(tab)[0] == "Wiring set the pace"
+  expect pace(tab)[1].starts_with("The electricians took 4.0 days a floor.")
 }
 
 test "Harbor Point opens again with the sample's findings, and isn't under way" {
