@@ -99,7 +99,7 @@ pub fn count_crews(logs: [FloorLog], region: Region) -> List<CrewTally> {
   for crew, diary in diaries(logs, region.days.end) {
     var tally = CrewTally {
       trade: Trade.all[crew],
-      working: 0,
+      working: days_at_work(logs, region, Trade.all[crew]),
       waiting_to_dry: 0,
       away: 0,
       blocked_by: List.filled(6, 0),
@@ -107,7 +107,6 @@ pub fn count_crews(logs: [FloorLog], region: Region) -> List<CrewTally> {
 
     for floor in region.floors.first..region.floors.end {
       for status in diary[region.days.first..] {
-        if status == :working(floor) { tally.working += 1 }
         if status == :waiting_to_dry(floor) { tally.waiting_to_dry += 1 }
         if status == :away(floor) { tally.away += 1 }
         if status is :blocked(at, blamed) and at == floor { tally.blocked_by[Int(blamed)] += 1 }
@@ -118,6 +117,12 @@ pub fn count_crews(logs: [FloorLog], region: Region) -> List<CrewTally> {
   }
 
   counted
+}
+
+fn days_at_work(logs: [FloorLog], region: Region, trade: Trade) -> Int {
+  visits = logs[region.floors.first..region.floors.end].flat_map(log => log.visits)
+  Set.of(visits.filter(visit => visit.trade == trade).map(visit => visit.day))
+    .count(day => region.days.first <= day < region.days.end)
 }
 
 // The crew-days that each trade answers for, in order.

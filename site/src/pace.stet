@@ -1,7 +1,7 @@
 // Which trade was the slowest on some floors. It takes no weeks, since within a few weeks every
 // busy crew would tie.
 import ./crews
-import ./floors { is_marked_done }
+import ./floors { has_record, is_marked_done }
 import ./regions { Span }
 import ./survey { Survey }
 import ./trades { Trade }
@@ -25,8 +25,8 @@ spec fn outlasts(crew: OwnDays, other: OwnDays) -> Bool {
   (crew.working + crew.away) * other.floors > (other.working + other.away) * crew.floors
 }
 
-// The rule is stated with these, from the crews' rows, which the survey's claims tie to the
-// records.
+// The rule is stated with these, from the records and from the crews' rows, which the survey's claims
+// tie to them.
 pub spec fn is_compared(survey: Survey, floors: Span, trade: Trade, floor: Int) -> Bool {
   floors.first <= floor < floors.end
     and floor < survey.logs.size
@@ -40,9 +40,12 @@ pub spec fn floors_finished(survey: Survey, floors: Span, trade: Trade) -> Int {
 }
 
 pub spec fn days_at_work(survey: Survey, floors: Span, trade: Trade) -> Int {
-  survey.crew_rows[Int(trade)].count(
-    it => it is :working(floor) and is_compared(survey, floors, trade, floor)
-  )
+  range_list(0, survey.day_count).count(day => {
+    not survey.closed.has(day)
+      and (any floor, log in survey.logs {
+        is_compared(survey, floors, trade, floor) and has_record(log, trade, day)
+      })
+  })
 }
 
 pub spec fn days_off_site(survey: Survey, floors: Span, trade: Trade) -> Int {

@@ -3,8 +3,9 @@ import time
 import ./pace { Standings }
 import ./plans { CrewPlan, Plan }
 import ./records
-import ./regions { Span }
+import ./regions { Region, Span }
 import ./sketches { floor_log }
+import ./tallies
 import ./walk { Line }
 
 const finished = "C....WP...S.....T.J"
@@ -44,8 +45,11 @@ fn untidy_job(seed: Int) -> List<Line> {
   }
 
   rng.shuffle(edit lines)
+  accepted(lines)
+}
 
-  // A record after its trade's `done` would be refused, as records.tests shows.
+// A record after its trade's `done` would be refused, as records.tests shows.
+fn accepted(lines: [Line]) -> List<Line> {
   lines.filter(line => not lines.any(done => {
     done.is_done and (done.floor, done.crew) == (line.floor, line.crew) and done.day < line.day
   }))
@@ -94,6 +98,28 @@ fn expect_same_count(tower: Survey, walked: walk.Walk, ends: [u8; 2]) {
   found = Standings(tower, floors)
   setters = if found.is_too_early() { none } else { found.setters.map(crew => crew.trade) }
   expect setters == walked.pace_setters(floors.first, floors.end)
+}
+
+// Half of the records are written again for some other floor, so crews are often on two at once.
+test "a crew that worked in a brush has that day at work, exactly once" (seed: Int, ends: [u8; 4]) {
+  var rng = random.stream(seed, 2), lines = untidy_job(seed)
+  for line in copy lines {
+    if rng.chance(0.5) {
+      lines.push(Line { ..line, floor: rng.below(5), is_done: false })
+    }
+  }
+
+  lines = accepted(lines)
+  (tower, walked) = (open_lines(lines), walk.walk(lines, 5))
+  expect_same_count(tower, walked, [ends[0], ends[1]])
+
+  floors = Span.between(ends[0] % 5, ends[1] % 5)
+  days = Span.between(Int(ends[2]) % tower.day_count, Int(ends[3]) % tower.day_count)
+  for crew, trade in Trade.all {
+    worked = walked.days_at_work(crew, List.filled_by(floors.size(), up => floors.first + up))
+    expect tallies.crew_tally(tower, Region { floors, days }, trade).working
+      == worked.count(day => days.has(day))
+  }
 }
 
 test "later records change no status on a day that was counted" (seed: Int, last_day: u8) {

@@ -143,13 +143,26 @@ pub spec fn days_blocked(survey: Survey, region: Region, trade: Trade, holder: T
   })
 }
 
+// A crew that worked on any of the region's floors has that day at work, exactly once. This goes by
+// the records, since its status names only the lowest floor.
+pub spec fn days_worked_in(survey: Survey, region: Region, trade: Trade) -> Int {
+  require is_inside(region, survey)
+
+  range_list(region.days.first, region.days.end).count(day => {
+    not survey.closed.has(day)
+      and (any floor in region.floors.first..region.floors.end {
+        floors.has_record(survey.logs[floor], trade, day)
+      })
+  })
+}
+
 // Each of a crew's figures has just its days of that kind, on the region's floors.
 pub spec fn counts_crew_days(tally: CrewTally, survey: Survey, region: Region) -> Bool {
   require is_inside(region, survey)
 
   days = crew_days_in(survey, region, tally.trade)
   (first, end) = (region.floors.first, region.floors.end)
-  tally.working == days.count(it => it is :working(floor) and first <= floor < end)
+  tally.working == days_worked_in(survey, region, tally.trade)
     and tally.away == days.count(it => it is :away(floor) and first <= floor < end)
     and tally.waiting_to_dry
       == days.count(it => it is :waiting_to_dry(floor) and first <= floor < end)

@@ -11,6 +11,7 @@ pub data Line { day: Int, floor: Int, crew: Int, is_done: Bool }
 
 // `turns` has the crew that each floor was free for on each day, if any.
 pub data Walk {
+  lines: List<Line>,
   floors: List<List<Status>>,
   crews: List<List<CrewStatus>>,
   turns: List<List<Int?>>,
@@ -19,6 +20,7 @@ pub data Walk {
 
 pub fn walk(lines: [Line], floor_count: Size) -> Walk {
   var walked = Walk {
+    lines,
     floors: List.filled(floor_count, []),
     crews: List.filled(6, []),
     turns: List.filled(floor_count, []),
@@ -98,19 +100,25 @@ pub fn Walk.close(edit self, day: Int) {
   }
 }
 
+// The days on which a crew has a line for any of the floors.
+pub fn Walk.days_at_work(self, crew: Int, floors: [Int]) -> Set<Int> {
+  Set.of(@lines.filter(line => line.crew == crew and floors.has(line.floor)).map(line => line.day))
+}
+
 // The pace setters, or none if it's too early. No test has over five floors, so a sixtieth is
 // exact.
 pub fn Walk.pace_setters(self, first: Int, end: Int) -> List<Trade>? {
   var paces = List<(Trade, Int)>()
   for crew, diary in @crews {
-    var days = 0, finished = 0
+    var days = 0, finished = List<Int>()
     for floor in first..end {
       if @done_on[floor][crew] == not_yet { continue }
-      days += diary.count(it => it == :working(floor) or it == :away(floor))
-      finished += 1
+      days += diary.count(it => it == :away(floor))
+      finished.push(floor)
     }
 
-    if finished > 0 { paces.push((Trade.all[crew], days * 60 / finished)) }
+    days += @days_at_work(crew, finished).size
+    if finished.size > 0 { paces.push((Trade.all[crew], days * 60 / finished.size)) }
   }
 
   if paces.size < 2 { return none }
