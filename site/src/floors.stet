@@ -68,10 +68,6 @@ pub spec fn prerequisites_met(log: FloorLog, trade: Trade, day: Day) -> Bool {
   }
 }
 
-pub spec fn has_record(log: FloorLog, trade: Trade, day: Day) -> Bool {
-  any visit in log.visits { visit.trade == trade and visit.day == day }
-}
-
 pub spec fn has_begun(log: FloorLog, trade: Trade, day: Day) -> Bool {
   any visit in log.visits { visit.trade == trade and visit.day < day }
 }

@@ -14,7 +14,7 @@ pub view Method() {
     </p>
     <p>
       <b>"One status a day. "</b>
-      "A floor-day is one floor for one working day, from the floor's first concrete to its last joinery. A crew's days run from its first record until it has finished every floor. Weekends aren't counted, and nothing dries over one. Two trades on a floor make one floor-day, and a crew on two floors makes one crew-day."
+      "A floor-day is one floor for one working day, from the floor's first concrete to its last joinery. A crew's days run from its first record until it has finished every floor. Weekends aren't counted, and nothing dries over one. Two trades on a floor make one floor-day, and a crew on two floors makes one crew-day, in a brush of either or both."
     </p>
     <p>
       <b>"Drying isn't waste. "</b>

@@ -1,9 +1,9 @@
 // Which trade was the slowest on some floors. It takes no weeks, since within a few weeks every
 // busy crew would tie.
 import ./crews
-import ./floors { has_record, is_marked_done }
+import ./floors { is_marked_done }
 import ./regions { Span }
-import ./survey { Survey }
+import ./survey { Survey, worked_on }
 import ./trades { Trade }
 
 // The days that are a crew's own doing, which leaves out all of its waiting, on the floors that it
@@ -25,8 +25,8 @@ spec fn outlasts(crew: OwnDays, other: OwnDays) -> Bool {
   (crew.working + crew.away) * other.floors > (other.working + other.away) * crew.floors
 }
 
-// The rule is stated with these, from the records and from the crews' rows, which the survey's claims
-// tie to them.
+// The rule is stated with these, from the records and from the crews' rows, which the survey's
+// claims tie to them.
 pub spec fn is_compared(survey: Survey, floors: Span, trade: Trade, floor: Int) -> Bool {
   floors.first <= floor < floors.end
     and floor < survey.logs.size
@@ -41,10 +41,9 @@ pub spec fn floors_finished(survey: Survey, floors: Span, trade: Trade) -> Int {
 
 pub spec fn days_at_work(survey: Survey, floors: Span, trade: Trade) -> Int {
   range_list(0, survey.day_count).count(day => {
-    not survey.closed.has(day)
-      and (any floor, log in survey.logs {
-        is_compared(survey, floors, trade, floor) and has_record(log, trade, day)
-      })
+    any floor in floors.first..floors.end {
+      is_compared(survey, floors, trade, floor) and worked_on(survey, trade, floor, day)
+    }
   })
 }
 
@@ -87,12 +86,15 @@ fn own_days(survey: Survey, floors: Span, trade: Trade) -> OwnDays {
       and not survey.closed.has(day)
   })
 
-  finished = survey.logs.map(log => log.is_finished_by(trade))
+  compared = List.filled_by(
+    survey.logs.size,
+    floor => floors.has(floor) and survey.logs[floor].is_finished_by(trade),
+  )
   days = survey.crew_rows[Int(trade)]
   OwnDays {
     trade,
-    working: days.count(it => it is :working(floor) and floors.has(floor) and finished[floor]),
-    away: days.count(it => it is :away(floor) and floors.has(floor) and finished[floor]),
+    working: survey.days_at_work(trade, compared, Span.of_first(survey.day_count)),
+    away: days.count(it => it is :away(floor) and compared[floor]),
     floors: survey.logs[floors.first..floors.end].count(log => log.is_finished_by(trade)),
   }
 }

@@ -2,7 +2,7 @@
 import ./closures
 import ./crews { CrewStatus, Floor }
 import ./floors { Day, FloorLog, Status }
-import ./regions { Place }
+import ./regions { Place, Span }
 import ./trades { Trade }
 
 pub type Survey {
@@ -47,6 +47,44 @@ pub fn Survey.crew_status(self, trade: Trade, day: Day) -> CrewStatus {
   claim result == closures.crew_status(@logs, @closed, trade, day)
 
   @crew_rows[Int(trade)][day]
+}
+
+// The crew has a record on the floor that day. One on a closed day is refused as it's read.
+pub spec fn worked_on(survey: Survey, trade: Trade, floor: Int, day: Int) -> Bool {
+  log = survey.logs.get(floor) else return false
+  any visit in log.visits {
+    visit.trade == trade and visit.day == day and not survey.closed.has(visit.day)
+  }
+}
+
+// How many of the days a crew spent on any of the chosen floors, for each of which there's a Bool.
+// Its status won't do for this, since that names only the lowest floor that it was on.
+pub fn Survey.days_at_work(self, trade: Trade, is_chosen: [Bool], days: Span) -> Size {
+  require is_chosen.size == @logs.size
+  claim result == range_list(days.first, days.end).count(day => {
+    any floor in 0..is_chosen.size { is_chosen[floor] and worked_on(self, trade, floor, day) }
+  })
+
+  var worked = Set<Day>()
+  for floor, log in @logs {
+    invariant every day: Day {
+      (worked.has(day) and not @closed.has(day))
+        == (any lower in 0..floor { is_chosen[lower] and worked_on(self, trade, lower, day) })
+    }
+
+    if is_chosen[floor] { worked.extend(log.days_worked(trade)) }
+  }
+
+  var count = 0
+  for day in days.first..days.end {
+    invariant count == range_list(days.first, day).count(past => {
+      any floor in 0..is_chosen.size { is_chosen[floor] and worked_on(self, trade, floor, past) }
+    })
+
+    if worked.has(day) and not @closed.has(day) { count += 1 }
+  }
+
+  count
 }
 
 // Marking a day closed leaves nobody charged with it, and changes no other day's status or blame.

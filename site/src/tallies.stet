@@ -3,7 +3,7 @@ import ./closures
 import ./crews { CrewStatus }
 import ./floors { Status }
 import ./regions { Place, Region, Span }
-import ./survey { Survey }
+import ./survey { Survey, worked_on }
 import ./trades { Trade }
 
 pub fn whole(survey: Survey) -> Region {
@@ -146,13 +146,8 @@ pub spec fn days_blocked(survey: Survey, region: Region, trade: Trade, holder: T
 // A crew that worked on any of the region's floors has that day at work, exactly once. This goes by
 // the records, since its status names only the lowest floor.
 pub spec fn days_worked_in(survey: Survey, region: Region, trade: Trade) -> Int {
-  require is_inside(region, survey)
-
   range_list(region.days.first, region.days.end).count(day => {
-    not survey.closed.has(day)
-      and (any floor in region.floors.first..region.floors.end {
-        floors.has_record(survey.logs[floor], trade, day)
-      })
+    any floor in region.floors.first..region.floors.end { worked_on(survey, trade, floor, day) }
   })
 }
 
@@ -170,15 +165,17 @@ pub spec fn counts_crew_days(tally: CrewTally, survey: Survey, region: Region) -
       == Trade.all.map(holder => days_blocked(survey, region, tally.trade, holder))
 }
 
-// A crew's day belongs to the floor that it worked on, waited for or kept waiting.
+// A crew's day belongs to the floors that it worked on, or the one that it waited for or kept
+// waiting.
 pub fn crew_tally(survey: Survey, region: Region, trade: Trade) -> CrewTally {
   require is_inside(region, survey)
   claim result.trade == trade and counts_crew_days(result, survey, region)
 
   days = survey.crew_rows[Int(trade)][region.days.first..region.days.end]
+  is_brushed = List.filled_by(survey.logs.size, floor => region.floors.has(floor))
   CrewTally {
     trade,
-    working: days.count(it => it is :working(floor) and region.floors.has(floor)),
+    working: survey.days_at_work(trade, is_brushed, region.days),
     waiting_to_dry: days.count(it => it is :waiting_to_dry(floor) and region.floors.has(floor)),
     away: days.count(it => it is :away(floor) and region.floors.has(floor)),
     blocked_by: Trade.all.map(holder => {
