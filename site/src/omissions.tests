@@ -1,7 +1,10 @@
 // The warning about a trade that has no `done` on a floor where a later trade has one.
+import random
 import test_tabs { BrowserTab, css, open_tab }
+import ./calendar
 import ./sketches { dock_street }
 import ./steps { open_records, saved_text, submit_records }
+import ./trades { Trade }
 
 with test_tabs
 
@@ -38,4 +41,37 @@ test "of several, the lowest floor's earliest trade is named, and the rest are c
   expect tab.texts(css(warning)) == [
     "Floor 2 has no “done” for Plaster, though a later trade has one. The findings may be wrong until it's added. There are 2 more like it.",
   ]
+}
+
+// On each of three floors, a trade may have no record, a day of work or a `done`, on any day.
+test "whichever dones are missing, the warning names the first and counts the others" {
+  set_time_limit(120s)
+  var rng = random.new(1)
+  tab = open_records(dock_street)
+  for _ in 0..24 {
+    var text = "Patchy Yard,3\n2026-03-02,1,Concrete", missing = List<Text>()
+    for floor in 1..=3 {
+      reached = rng.below(7)
+      var passed_over = List<Text>()
+      for trade in Trade.all {
+        line = "\n{calendar.made_up.date(rng.below(30))},{floor},{trade.label}"
+        if Int(trade) < reached and rng.chance(0.8) {
+          text.add("{line},done")
+          missing.append(replace(edit passed_over, []))
+        } else {
+          if rng.chance(0.5) { text.add(line) }
+          passed_over.push("Floor {floor} has no “done” for {trade.label},")
+        }
+      }
+    }
+
+    submit_records(tab, text)
+    said = tab.texts(css(warning))
+    expect said.size == min(missing.size, 1)
+    if missing.is_empty() { continue }
+    expect said[0].starts_with(missing[0])
+    expect said[0].ends_with(
+      if missing.size == 1 { "until it's added." } else { " {missing.size - 1} more like it." }
+    )
+  }
 }
