@@ -143,6 +143,11 @@ view AboutMyRecords() {
       " Counted up to {job.dates.day_name(latest)}, in week {calendar.week_of(latest) + 1}, with {job.floors_done} of {@floors} done."
     </p>
   }
+  if job.missing_dones.first() is some(first) {
+    <p class="alert warning missing-done" role="alert">
+      {words.missing_done(first, job.missing_dones.size - 1)}
+    </p>
+  }
   if my_records.is_unsaved {
     <p class="alert warning" role="alert">
       "This browser couldn't keep these records, so a reload will lose them. Use “Save records” to keep a copy."

@@ -4,6 +4,7 @@ import ./calendar
 import ./causes { Cause }
 import ./findings { Findings }
 import ./my_records
+import ./omissions
 import ./plans { CrewPlan, Plan }
 import ./progress
 import ./regions { Region, Span }
@@ -33,6 +34,7 @@ live logs = @records.logs
 pub live floor_count = @logs.size
 pub live floors_done = progress.floors_done(@logs)
 pub live is_under_way = @floors_done < @floor_count
+pub live missing_dones = omissions.find(@logs)
 pub live duration = plans.duration(@logs)
 
 // The chart never shrinks below the records, so that a quicker replay is seen to end sooner.

@@ -4,7 +4,6 @@ import test_tabs { BrowserTab, css, open_tab }
 import ./calendar
 import ./sketches { dock_street }
 import ./steps { open_records, saved_text, submit_records }
-import ./trades { Trade }
 
 with test_tabs
 

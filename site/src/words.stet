@@ -1,6 +1,7 @@
 // The page's sentences and figures.
 import ./crews { CrewStatus }
 import ./findings { Holdup }
+import ./omissions { Omission }
 import ./pace { OwnDays, Standings }
 import ./records { Fault, Refusal }
 import ./regions { Place, Span }
@@ -176,6 +177,11 @@ pub fn crew_summary(crew: CrewTally, is_whole_job: Bool) -> Text {
   // Only the sentence's first figure says that these are days.
   spent[0] = "{days(stops[0].0)} {stops[0].1}"
   "Did no work here, and spent {listed(spent)}."
+}
+
+pub fn missing_done(first: Omission, more: Size) -> Text {
+  said = "Floor {first.floor + 1} has no “done” for {first.trade.label}, though a later trade has one. The findings may be wrong until it's added."
+  if more == 0 { said } else { "{said} There {is_or_are(more)} {more} more like it." }
 }
 
 pub fn refusal(why: Refusal) -> Text {
