@@ -55,6 +55,35 @@ test "a brush and a cursor in weeks that only a replay had come back to the last
   expect brushed(tab) == "floors 1–10, week 13" and tab.texts(css(".date")) == ["Fri 29 May"]
 }
 
+test "a brush goes on from what the page showed when a replay ended" {
+  (first_week, shown, replayed, joinery) =
+    each((1, "1–13", "1–24", "255 + 0"), (5, "5–13", "5–13", "120 + 0"))
+  tab = open_linden_court()
+  tab.click("What if…")
+  tab.type("Joinery, days a floor", "9")
+  tab.type("First week", "{first_week}")
+  tab.type("Last week", "15")
+  tab.click("Back to the records")
+  expect brushed(tab) == "floors 1–10, weeks {shown}"
+  tab.type("Joinery, days a floor", "9")
+  expect brushed(tab) == "floors 1–10, weeks {replayed}"
+  tab.click("Findings")
+  expect tab.texts(css(".holdup[data-trade=joinery] .number")) == [joinery]
+}
+
+test "so do a day and a tapped place that only the replay had" {
+  tab = open_linden_court()
+  tab.click("What if…")
+  tab.type("Joinery, days a floor", "9")
+  plot = css(".plot .surface")
+  tab.finger_down(plot, tab.bounding_box(plot).width * 0.9, 10.0)
+  tab.finger_up()
+  expect tab.count(css(".readout")) == 1
+  tab.type("Joinery, days a floor", "3")
+  tab.type("Joinery, days a floor", "9")
+  expect tab.texts(css(".date")) == ["Fri 29 May"] and tab.count(css(".readout")) == 0
+}
+
 test "a link that brushes only floors counts the weeks that a replay adds" {
   tab = open_linden_court()
   tab.type("First floor", "8")
