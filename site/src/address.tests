@@ -1,3 +1,4 @@
+import random
 import test_tabs { BrowserTab, css, open_tab, wait }
 import ./steps { brushed, cause_counts, open_linden_court }
 
@@ -70,5 +71,28 @@ test "no change to the site, the crews or the brush is lost in a reload" {
     before = findings_and_sliders(tab)
     tab.reload()
     expect (control, findings_and_sliders(tab)) == (control, before)
+  }
+}
+
+// What a brush does next can only depend on what the page shows, since that's all that a link has.
+test "as replays shrink and grow, a brush does what it would have done after a reload" {
+  set_time_limit(120s)
+  var rng = random.new(each(1..=3))
+  link = "/?site=3&weeks={rng.between(1, 5)}-{rng.between(14, 22)}"
+  tab = open_tab(link)
+  tab.click("What if…")
+  for _ in 0..8 {
+    wait(1s)
+    reloaded = open_tab(tab.address())
+    reloaded.click("What if…")
+    pace = [3, 5, 7, 9][rng.below(4)]
+    for it in [tab, reloaded] { it.type("Joinery, days a floor", "{pace}") }
+    expect brushed(tab) == brushed(reloaded)
+    reloaded.close()
+
+    if rng.chance(0.5) { tab.type("Last week", "{rng.between(10, 12 + pace)}") }
+    way_back = ["Back to the records", "Put all on one beat", "Findings"][rng.below(3)]
+    if tab.is_visible(way_back) and not tab.is_disabled(way_back) { tab.click(way_back) }
+    tab.click("What if…")
   }
 }

@@ -20,6 +20,11 @@ pub fn unless_all(chosen: Span?, count: Size) -> Span? {
   claim fitted(result, count) == fitted(chosen, count)
   claim (result is none) == (fitted(chosen, count) == Span { first: 0, end: count })
 
+  // However the chart grows, no part of a brush that wasn't shown can come back.
+  claim every grown: Size {
+    if grown >= count and result is not none { fitted(result, grown) == fitted(chosen, count) }
+  }
+
   if fitted(chosen, count).size() < count { chosen } else { none }
 }
 

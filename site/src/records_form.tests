@@ -143,6 +143,16 @@ test "a tab that's brushed and playing follows the smaller records that another 
   expect brushed(first) == "floor 1, week 1" and cause_counts(first) == ["1", "0", "0", "0"]
 }
 
+test "a brush that smaller records have cleared doesn't come back with larger ones" {
+  first = open_records(dock_street)
+  first.type("First floor", "2")
+  first.type("Last week", "3")
+  second = open_tab("/?site=mine")
+  submit_records(second, "Old Yard,1\n2026-03-02,1,Concrete")
+  submit_records(second, dock_street)
+  expect brushed(first) == "floors 1–4, weeks 1–5"
+}
+
 test "kept text that can't be opened is offered for correction" {
   tab = open_tab("/")
   tab.store(:local, "records", `"Quay Lane,99"`)
