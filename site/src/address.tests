@@ -90,7 +90,8 @@ test "as replays shrink and grow, a brush does what it would have done after a r
     expect brushed(tab) == brushed(reloaded)
     reloaded.close()
 
-    if rng.chance(0.5) { tab.type("Last week", "{rng.between(10, 12 + pace)}") }
+    week_count = tab.attribute("Last week", "max")?.to_int() else panic("a slider has an end")
+    if rng.chance(0.5) { tab.type("Last week", "{rng.between(10, week_count)}") }
     way_back = ["Back to the records", "Put all on one beat", "Findings"][rng.below(3)]
     if tab.is_visible(way_back) and not tab.is_disabled(way_back) { tab.click(way_back) }
     tab.click("What if…")

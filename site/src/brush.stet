@@ -20,13 +20,21 @@ pub live region = job.region_of(@floors, @weeks)
 pub live found = Findings(job.shown, @region)
 pub live standings = Standings(job.shown, @floors)
 
-pub fn choose(choice: Choice) {
-  @drag = none
-  @settled = Choice {
+fn as_shown(choice: Choice) -> Choice {
+  Choice {
     floors: choices.unless_all(choice.floors, job.floor_count),
     weeks: choices.unless_all(choice.weeks, job.week_count),
   }
 }
+
+// A replay or another tab's records can shrink the chart, and the brush goes on from what's left.
+task keep_to_chart {
+  restart on job.floor_count, job.week_count
+
+  @settled = as_shown(@settled)
+}
+
+pub fn choose(choice: Choice) { (@drag, @settled) = (none, as_shown(choice)) }
 
 pub fn clear() { choose(Choice {}) }
 

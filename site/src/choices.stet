@@ -15,7 +15,7 @@ pub fn fitted(chosen: Span?, count: Size) -> Span {
   Span { first: min(span.first, max(end - 1, 0)), end }
 }
 
-// A span of every floor or week looks like no brush, so it has to be kept as none.
+// A span is kept just as it's shown. One of every floor or week looks like no brush, so it's none.
 pub fn unless_all(chosen: Span?, count: Size) -> Span? {
   claim fitted(result, count) == fitted(chosen, count)
   claim (result is none) == (fitted(chosen, count) == Span { first: 0, end: count })
@@ -25,7 +25,8 @@ pub fn unless_all(chosen: Span?, count: Size) -> Span? {
     if grown >= count and result is not none { fitted(result, grown) == fitted(chosen, count) }
   }
 
-  if fitted(chosen, count).size() < count { chosen } else { none }
+  shown = fitted(chosen, count)
+  if shown.size() < count { shown } else { none }
 }
 
 // What a drag chooses, which depends on the part of the chart where it began.

@@ -28,6 +28,14 @@ pub live pointed = if @pointer is some(place) and @whole_chart.has(place) and no
 
 pub live day: Day = @pointed?.day else @resting_day
 
+// What a shrinking chart has cut off doesn't come back if it grows again.
+task keep_to_chart {
+  restart on @whole_chart
+
+  if @chosen_day is not none { @chosen_day = @resting_day }
+  @pointer = @pointed
+}
+
 pub fn point_at(place: Place?) { @pointer = place }
 
 pub fn choose(day: Day) { (@chosen_day, @pointer, @is_playing) = (day, none, false) }
