@@ -1,7 +1,7 @@
 // Kept records are replaced only by the foreman's editing of those very records, or once he agrees.
 import json
 import random
-import test_tabs { BrowserTab, css, open_tab }
+import test_tabs { BrowserTab, css, open_tab, wait }
 import ./calendar
 import ./sketches { dock_street, twin_yard }
 import ./steps { open_records, saved_text, submit_records }
@@ -70,6 +70,7 @@ test "a yes doesn't cover lines that were kept after the question was put" {
   submit_records(second, "{dock_street}\n2026-12-31,closed")
   first.click("Open records")
   submit_records(second, two_more)
+  wait(1s)
   first.click("Replace them")
   expect is_asking(first) and waste(second) == "33 floor-days"
 }
