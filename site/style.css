@@ -60,6 +60,7 @@ main {
 .headline { margin: 0 }
 .headline h2 { margin: 0; font-size: clamp(1.25rem, 2.3vw, 2rem); font-weight: 400; line-height: 1.25 }
 .headline p { margin: 0.15rem 0 0; overflow-wrap: anywhere }
+.headline p.alert { margin-top: 0.6rem }
 
 .headline mark {
   padding: 0 0.2em;
