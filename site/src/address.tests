@@ -1,6 +1,7 @@
 import random
 import test_tabs { BrowserTab, css, open_tab, wait }
-import ./steps { brushed, cause_counts, open_linden_court }
+import ./sketches { elm_wharf }
+import ./steps { brushed, cause_counts, open_linden_court, open_records }
 
 with test_tabs
 
@@ -41,6 +42,42 @@ test "the link to a replay's finding opens the same finding" {
   wait(1s)
   expect tab.address() == "/?site=3&crews=0x3-7x3-11x3-17x3-25x3-29x4"
   expect open_tab(tab.address()).texts(css(".pace h2")) == ["Joinery set the pace"]
+}
+
+test "a link's replay and brush don't follow you to your own records, or back from them" {
+  tab = open_records(elm_wharf)
+  tab.visit("/?site=3&crews=0x3-7x3-11x3-17x3-25x3-29x9&floors=8-10")
+  expect tab.count(css(".recorded")) == 6
+  tab.click("My records")
+  wait(1s)
+  expect brushed(tab) == "floors 1–4, weeks 1–3" and tab.count(css(".recorded")) == 0
+  expect tab.address() == "/?site=mine"
+  tab.click("Linden Court")
+  wait(1s)
+  expect brushed(tab) == "floors 1–10, weeks 1–13" and tab.count(css(".recorded")) == 0
+  expect cause_counts(tab) == ["180", "130", "5", "20"] and tab.address() == "/?site=3"
+}
+
+test "a link that has crews and no usable site replays Harbor Point" {
+  tab = open_tab("/?{each("", "site=0&", "site=x&")}crews=0x9-10x4-20x7-60x2-72x4-90x4")
+  wait(1s)
+  expect tab.address() == "/?site=1&crews=0x9-10x4-20x7-60x2-72x4-90x4"
+}
+
+test "with no records kept, a link's brush waits for those that another tab keeps" {
+  tab = open_tab("/?site=mine&floors=2-3&weeks=1-2")
+  wait(1s)
+  expect tab.address() == "/?site=mine&floors=2-3&weeks=1-2"
+  _ = open_records(elm_wharf)
+  expect brushed(tab) == "floors 2–3, weeks 1–2" and tab.count(css("form")) == 0
+}
+
+test "Escape clears a link's brush even with no records kept" {
+  tab = open_tab("/?site=mine&floors=2-3&weeks=1-2")
+  wait(1s)
+  tab.press_in("My records", "escape")
+  wait(1s)
+  expect tab.address() == "/?site=mine"
 }
 
 fn findings_and_sliders(tab: BrowserTab) -> Text {

@@ -45,6 +45,21 @@ test "Escape gives up a drag for good, and then clears the brush" {
   expect brushed(tab) == "floors 1–10, weeks 1–13" and tab.is_disabled("Clear brush")
 }
 
+test "a click on a week's bar brushes that week, and a second click or one Escape clears it" {
+  tab = open_linden_court()
+  drag(tab, ".week-bars .surface", (5, 37), (5, 37))
+  expect brushed(tab) == "floors 1–10, week 8" and cause_counts(tab) == ["17", "10", "3", "8"]
+  expect tab.texts(css(".holdup[data-trade=plaster]")) == ["Plaster 11 + 2"]
+  drag(tab, ".week-bars .surface", (5, 37), (5, 37))
+  expect brushed(tab) == "floors 1–10, weeks 1–13"
+
+  drag(tab, ".week-bars .surface", (5, 37), (5, 37))
+  tab.click(css(".holdup[data-trade=plaster]"))
+  expect brushed(tab) == "floors 1–10, week 8" and tab.count(css("g.dim")) == 5
+  tab.press("escape")
+  expect brushed(tab) == "floors 1–10, weeks 1–13" and tab.count(css(".dim")) == 0
+}
+
 test "a second finger is ignored, and an interrupted touch changes nothing" {
   tab = open_linden_court()
   tab.finger_down(css(plot), 10.0, 10.0)

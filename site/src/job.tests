@@ -1,7 +1,7 @@
 // What the page shows of the foreman's own records. Quay Lane's and Dock Street's figures were
 // worked out by hand.
 import test_tabs { BrowserTab, css, open_tab, wait }
-import ./sketches { dock_street, quay_lane, twin_yard }
+import ./sketches { dock_street, elm_wharf, quay_lane, twin_yard }
 import ./steps { cause_counts, open_records, saved_text, submit_records }
 
 with test_tabs
@@ -15,6 +15,20 @@ fn held_back(tab: BrowserTab, trade: Trade) -> List<Text> {
 fn up_to(text: Str, date: Str) -> Text {
   lines = text.lines()
   "{lines[0]}\n{lines[1..].filter(line => line[..date.size] <= date).join("\n")}"
+}
+
+test "Elm Wharf reads as README.md says, whole and with its upper floors brushed" {
+  tab = open_records(elm_wharf)
+  expect cause_counts(tab) == ["7", "8", "1", "5"]
+    and tab.texts(css(".waste b")) == ["6 floor-days"]
+  expect pace(tab)[0] == "Wiring set the pace"
+  expect pace(tab)[1]
+    .starts_with("The electricians took 3.0 days a floor. Concrete is next, at 2.0.")
+  expect held_back(tab, :wiring) == ["Most days were lost waiting for Wiring", "5 + 0"]
+  expect held_back(tab, :plaster)[1] == "1 + 0"
+  tab.type("First floor", "3")
+  expect pace(tab)
+    == ["Too early to say who set the pace", "No trade has finished any of these floors."]
 }
 
 test "Quay Lane is under way, and is counted up to its latest record" {

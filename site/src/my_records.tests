@@ -3,8 +3,8 @@ import json
 import random
 import test_tabs { BrowserTab, css, open_tab, wait }
 import ./calendar
-import ./sketches { dock_street, twin_yard }
-import ./steps { open_records, saved_text, submit_records }
+import ./sketches { dock_street, elm_wharf, twin_yard }
+import ./steps { cause_counts, open_records, saved_text, submit_records }
 
 with test_tabs
 
@@ -53,6 +53,41 @@ test "the first records to be typed stay in their field when another tab keeps s
   expect first.count(css("form")) == 1 and first.value("Records") == one_more
   first.click("Open records")
   expect is_asking(first) and waste(second) == "33 floor-days"
+}
+
+type FirstChange = typed_and_deleted | indented | refused_file
+
+test "a first form stays open once it's been changed in any way, when another tab keeps records" {
+  first = open_tab("/?site=mine")
+  match each(FirstChange.all) {
+    :typed_and_deleted => for text in ["Hut", ""] { first.type("Records", text) }
+    :indented => first.press_in("Records", "tab")
+    :refused_file => offer_file(first, "Hut,41")
+  }
+
+  _ = open_records(elm_wharf)
+  expect first.count(css("form")) == 1 and first.count(css(".board")) == 1
+}
+
+test "a first form that was never changed closes when another tab keeps records" {
+  first = open_tab("/?site=mine")
+  first.click("Open records")
+  expect first.has_text(css("form [role=alert]"), "There are no records")
+  _ = open_records(elm_wharf)
+  expect first.count(css("form")) == 0 and first.count(css(".board")) == 1
+}
+
+test "a stale field that's refused asks nothing until it has been corrected" {
+  (first, second) = (editing(elm_wharf), open_tab("/?site=mine"))
+  first.type("Records", "{elm_wharf}\n2026-09-19,3,Concrete")
+  submit_records(second, "{elm_wharf}\n2026-09-17,closed")
+  first.click("Open records")
+  expect first.has_text(css("form [role=alert]"), "Line 9 is dated on a weekend")
+  expect not is_asking(first)
+  submit_records(first, "{elm_wharf}\n2026-09-22,3,Concrete")
+  expect first.has_text(css("dialog"), "Replace the kept records of Elm Wharf?")
+  first.click("Keep them")
+  for tab in [first, second] { expect cause_counts(tab) == ["7", "8", "0", "4", "2"] }
 }
 
 // A tab that's frozen isn't told of another's writes.
@@ -126,6 +161,17 @@ test "a refused file asks once it has been corrected in the field" {
   tab.click("Keep them")
   expect tab.value("Records") == twin_yard and tab.count(css("form [role=alert]")) == 0
   expect kept_text(tab) == dock_street
+}
+
+test "Cancel forgets a refused file, so the next edit of the kept records asks nothing" {
+  tab = editing(elm_wharf)
+  offer_file(tab, "Hut,41")
+  expect tab.value("Records") == "Hut,41" and tab.has_text(css("form [role=alert]"), "Line 1 ")
+  tab.click("Cancel")
+  tab.click("Edit records")
+  expect tab.value("Records") == elm_wharf and tab.count(css("form [role=alert]")) == 0
+  submit_records(tab, "{elm_wharf}\n2026-09-22,3,Concrete")
+  expect not is_asking(tab) and tab.has_text(css(".under-way"), "Counted up to Tue 22 Sep,")
 }
 
 test "a file opens at once if no records are kept, or if it's the kept text" {

@@ -42,6 +42,15 @@ test "of several, the lowest floor's earliest trade is named, and the rest are c
   ]
 }
 
+test "a hut that was plastered over unfinished concrete is warned of, and still counted" {
+  tab = open_records("Hut,2\n2027-01-04,1,Concrete\n2027-01-06,1,Plaster,done")
+  expect tab.texts(css(warning)) == [
+    "Floor 1 has no “done” for Concrete, though a later trade has one. The findings may be wrong until it's added. There is 1 more like it.",
+  ]
+  expect tab.texts(css(".holdup[data-trade=concrete] .number")) == ["1 + 0"]
+  expect tab.texts(css(".pace p")) == ["Only Plaster has finished any of these floors."]
+}
+
 // On each of three floors, a trade may have no record, a day of work or a `done`, on any day.
 test "whichever dones are missing, the warning names the first and counts the others" {
   set_time_limit(120s)

@@ -1,6 +1,6 @@
 import test_tabs { BrowserTab, css, open_tab, wait }
 import ./calendar
-import ./sketches { dock_street, quay_lane }
+import ./sketches { dock_street, elm_wharf, quay_lane }
 import ./steps { brushed, cause_counts, open_records, submit_records }
 import ./trades { Trade }
 
@@ -10,6 +10,8 @@ fn is_quay_lane_open(tab: BrowserTab) -> Bool {
   tab.has_text(css(".headline"), "Quay Lane is a tower of 3 floors")
     and cause_counts(tab) == ["11", "10", "4", "2"]
 }
+
+expect example == elm_wharf
 
 test "with no records kept, it asks for them, and shows an example that can be opened" {
   tab = open_tab("/")
@@ -21,6 +23,45 @@ test "with no records kept, it asks for them, and shows an example that can be o
   expect tab.has_text(css("aside pre"), "2026-09-08,1,Concrete,done")
   submit_records(tab, example)
   expect tab.has_text(css(".headline"), "Elm Wharf") and tab.count(css("form")) == 0
+}
+
+test "with no records kept, the form stands alone until another site is opened" {
+  tab = open_tab("/?site=2&floors=3-8")
+  tab.click("My records")
+  wait(1s)
+  expect tab.count(css("form")) == 1 and tab.count(css("#chart")) == 0
+  expect not tab.is_visible("Cancel") and tab.is_disabled("Save records")
+  expect tab.address() == "/?site=mine"
+  tab.click("Mill Yard")
+  expect tab.count(css("form")) == 0 and brushed(tab) == "floors 1–20, weeks 1–30"
+}
+
+test "a line that's typed but not opened lasts until another site is opened" {
+  (tab, typed) = (open_records(elm_wharf), "{elm_wharf}\n2026-09-22,3,Concrete")
+  tab.click("Edit records")
+  tab.type("Records", typed)
+  tab.click("My records")
+  expect tab.value("Records") == typed
+  tab.click("Mill Yard")
+  expect tab.count(css("form")) == 0
+  tab.click("My records")
+  expect tab.count(css("form")) == 0
+  tab.click("Edit records")
+  expect tab.value("Records") == elm_wharf
+}
+
+test "the form comes back if the kept records are removed under a tab that's playing them" {
+  tab = open_records(quay_lane)
+  tab.type("First floor", "2")
+  tab.type("Last week", "3")
+  tab.click("Play")
+  wait(500ms)
+  tab.store(:local, "records", none)
+  wait(1s)
+  expect tab.value("Records") == "" and tab.count(css(".board")) == 0
+  expect tab.address() == "/?site=mine&floors=2-3&weeks=1-3"
+  _ = open_records(quay_lane)
+  expect brushed(tab) == "floors 2–3, weeks 1–3" and tab.count(css("form")) == 0
 }
 
 test "the closed line is explained beside the example and in the footer" {

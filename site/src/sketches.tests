@@ -18,6 +18,18 @@ pub fn floor_log(sketch: Str) -> FloorLog {
   FloorLog(visits)
 }
 
+// The example that the form and README.md give.
+pub const elm_wharf = """
+  Elm Wharf,4
+  2026-09-07,1,Concrete
+  2026-09-08,1,Concrete,done
+  2026-09-09,2,Concrete
+  2026-09-10,2,Concrete,done
+  2026-09-16,1,Wiring
+  2026-09-18,1,Wiring,done
+  2026-09-21,3,Concrete
+  """
+
 // A job that's under way, as a foreman would write it.
 pub const quay_lane = """
   Quay Lane,3
