@@ -3,13 +3,22 @@
 import router
 import ./brush
 import ./choices { Choice }
-import ./job
 import ./links
+import ./opened { MadeUp, Source }
 
+// Only a made-up site can be replayed, so a link to own records has its crews ignored.
+fn linked_source() -> Source {
+  site = router.query("site") else ""
+  if site == "mine" { return :mine }
+  number = if site.to_int() is some(given) and given >= 1 { given } else { opened.first_site }
+  var made_up = MadeUp(number)
+  if links.read_crews(router.query("crews") else "") is some(crews) { made_up.plan.crews = crews }
+  :made_up(made_up)
+}
+
+// The brush is fitted to the chart, so the site has to be opened first.
 task restore {
-  if router.query("site")?.to_int() is some(number) and number >= 1 { job.open(number) }
-  if links.read_crews(router.query("crews") else "") is some(crews) { job.change_crews(crews) }
-  if router.query("site") == "mine" { job.open_mine() }
+  opened.open(linked_source())
   brush.choose(Choice {
     floors: links.read_span(router.query("floors") else ""),
     weeks: links.read_span(router.query("weeks") else ""),
@@ -18,13 +27,18 @@ task restore {
 
 // Browsers limit how often an address may change, so this waits for the controls to come to rest.
 task save {
-  restart on job.site_number, job.is_mine, job.plan, brush.region
+  // A brush that's waiting for records stays in the address as it was given.
+  run while not brush.is_waiting
+  restart on opened.source, brush.region
 
   await sleep(400ms)
-  site = if job.is_mine { "mine" } else { "{job.site_number}" }
-  crews = links.write_crews(job.plan.crews)
+  (site, crews) = match opened.source {
+    :made_up(made_up) => ("{made_up.number}", links.write_crews(made_up.plan.crews))
+    :mine => ("mine", "")
+  }
+
   (floors, weeks) = (links.write_span(brush.floors), links.write_span(brush.weeks))
-  router.replace(match (job.is_replay, brush.is_whole) {
+  router.replace(match (opened.is_replay, brush.is_whole) {
     (false, true) => "?site={site}"
     (false, false) => "?site={site}&floors={floors}&weeks={weeks}"
     (true, true) => "?site={site}&crews={crews}"

@@ -12,8 +12,9 @@ import ./empty_rooms { EmptyRooms }
 import ./job
 import ./method { Method }
 import ./my_records
+import ./opened { Source }
 import ./records_form { RecordsForm }
-import ./sites
+import ./sites { Site }
 import ./spotlight
 import ./verdict { Verdict }
 import ./what_if { WhatIf }
@@ -31,15 +32,9 @@ fn start_afresh() {
   spotlight.clear()
 }
 
-fn open_site(number: Int) {
-  if job.is_open(number) { return }
-  job.open(number)
-  start_afresh()
-}
-
-fn open_mine() {
-  if job.is_mine { return }
-  job.open_mine()
+fn switch_to(source: Source) {
+  if opened.is_showing(source) { return }
+  opened.open(source)
   start_afresh()
 }
 
@@ -53,7 +48,7 @@ fn stop_editing() {
   Window.focus("edit-records")
 }
 
-fn open_random_site() { open_site(100 + Random.below(9900)) }
+fn open_random_site() { switch_to(Source.numbered(100 + Random.below(9900))) }
 
 fn save_records() {
   text = job.records.write()
@@ -71,11 +66,11 @@ view Page() {
     <header class="masthead">
       <h1>"Floors Waiting for Trades"</h1>
       <SitePicker/>
-      <button class="small" disabled={job.needs_records} on.click={save_records()}>
+      <button class="small" disabled={opened.needs_records} on.click={save_records()}>
         <Icon name={icons.download}/> "Save records"
       </button>
     </header>
-    if @is_editing or job.needs_records {
+    if @is_editing or opened.needs_records {
       <section class="panel" aria-label="Your records">
         // A form that has been typed in stays open, even if another tab keeps the first records.
         <RecordsForm
@@ -88,7 +83,7 @@ view Page() {
         />
       </section>
     }
-    if not job.needs_records { <Dashboard/> }
+    if not opened.needs_records { <Dashboard/> }
     <Method/>
     <tooltips.Tooltips/>
     <dialog.ConfirmDialog/>
@@ -116,17 +111,22 @@ view Headline() {
       "The crews worked " <b>{@busy}</b> " of their days. The floors stood empty for "
       <mark>{@empty}</mark> " of theirs."
     </h2>
-    if job.is_mine {
-      <AboutMyRecords/>
-    } else if job.is_replay {
-      <p>
-        "This is a replay of {job.site.name} with your changes. The thin lines are what was recorded. "
-        <button class="link" on.click={job.end_replay()}>"Back to the records"</button>
-      </p>
-    } else {
-      <p>"{job.site.name} is a made-up tower of {job.floor_count} floors. {job.site.story}"</p>
+    match opened.source {
+      :mine => <AboutMyRecords/>
+      :made_up(made_up) => <AboutMadeUpSite site={made_up.site}/>
     }
   </hgroup>
+}
+
+view AboutMadeUpSite(site: Site) {
+  if opened.is_replay {
+    <p>
+      "This is a replay of {site.name} with your changes. The thin lines are what was recorded. "
+      <button class="link" on.click={opened.end_replay()}>"Back to the records"</button>
+    </p>
+  } else {
+    <p>"{site.name} is a made-up tower of {job.floor_count} floors. {site.story}"</p>
+  }
 }
 
 view AboutMyRecords() {
@@ -156,19 +156,21 @@ view AboutMyRecords() {
 }
 
 view SitePicker() {
+  live number = opened.source.site_number()
+
   <div class="segmented" role="group" aria-label="Site">
     for index, site in sites.samples key index {
-      <button aria-pressed={job.is_open(index + 1)} on.click={open_site(index + 1)}>
+      <button aria-pressed={@number == index + 1} on.click={switch_to(Source.numbered(index + 1))}>
         {site.name}
       </button>
     }
     <button
-      aria-pressed={not job.is_mine and job.site_number > sites.samples.size}
+      aria-pressed={@number is some(number) and number > sites.samples.size}
       on.click={open_random_site()}
     >
       <Icon name={icons.dices}/> "Random"
     </button>
-    <button aria-pressed={job.is_mine} on.click={open_mine()}>"My records"</button>
+    <button aria-pressed={opened.source == :mine} on.click={switch_to(:mine)}>"My records"</button>
   </div>
 }
 

@@ -2,6 +2,7 @@
 import ./choices { Axes, Choice, Drag }
 import ./findings { Findings }
 import ./job
+import ./opened
 import ./pace { Standings }
 import ./regions { Place }
 
@@ -20,7 +21,12 @@ pub live region = job.region_of(@floors, @weeks)
 pub live found = Findings(job.shown, @region)
 pub live standings = Standings(job.shown, @floors)
 
+// With no records there's no chart to fit a link's brush to, so it waits for another tab to keep
+// some.
+pub live is_waiting = opened.needs_records and @settled != Choice {}
+
 fn as_shown(choice: Choice) -> Choice {
+  if opened.needs_records { return choice }
   Choice {
     floors: choices.unless_all(choice.floors, job.floor_count),
     weeks: choices.unless_all(choice.weeks, job.week_count),

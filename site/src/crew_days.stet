@@ -3,6 +3,7 @@ import ./brush
 import ./calendar
 import ./cursor
 import ./job
+import ./opened
 import ./tallies { CrewTally }
 import ./trades { Trade }
 import ./words
@@ -41,7 +42,7 @@ view CrewBar(crew: CrewTally, longest: Int) {
 pub view DailyRecord() {
   <header>
     <h2>
-      if job.is_replay { "Replayed day" } else { "Daily record" }
+      if opened.is_replay { "Replayed day" } else { "Daily record" }
     </h2>
   </header>
   <p class="muted">

@@ -1,6 +1,7 @@
 // The day that the tower shows, which can be pointed at, set with a slider or played through.
 import ./floors { Day }
 import ./job
+import ./opened
 import ./regions { Place }
 import ./tallies
 
@@ -30,6 +31,7 @@ pub live day: Day = @pointed?.day else @resting_day
 
 // What a shrinking chart has cut off doesn't come back if it grows again.
 task keep_to_chart {
+  run while not opened.needs_records
   restart on @whole_chart
 
   if @chosen_day is not none { @chosen_day = @resting_day }
@@ -48,7 +50,7 @@ pub fn play_or_pause() {
 }
 
 task play {
-  run while @is_playing
+  run while @is_playing and not opened.needs_records
 
   while @resting_day < @last_day {
     await sleep(time_per_day)

@@ -5,6 +5,7 @@ import ./brush
 import ./causes
 import ./cursor
 import ./job
+import ./opened
 import ./regions { Place }
 import ./survey { Spell }
 import ./waits
@@ -60,7 +61,7 @@ pub view EmptyRooms() {
   )
 
   task return_to_first_page {
-    restart on job.records, job.plan, brush.region
+    restart on opened.source, job.records, brush.region
 
     @query = @query.with_page(1)
   }

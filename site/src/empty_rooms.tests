@@ -39,6 +39,14 @@ test "another site's table opens on its longest spells" {
   expect tab.is_visible(rows)
 }
 
+test "own records open on the table's first page, even if they're a copy of the site before" {
+  tab = steps.open_records(steps.saved_text(open_tab("/")))
+  tab.click("Harbor Point")
+  tab.click("Page 5")
+  tab.click("My records")
+  expect tab.is_visible("1–10 of 71")
+}
+
 // The table lists Mill Yard's floors 2 to 20 by floor, with slow joiners, and is on its second
 // page.
 fn open_second_page() -> BrowserTab {

@@ -3,6 +3,7 @@
 import test_tabs { BrowserTab, css, open_tab, wait }
 import ./sketches { dock_street, elm_wharf, quay_lane, twin_yard }
 import ./steps { cause_counts, open_records, saved_text, submit_records }
+import ./trades { Trade }
 
 with test_tabs
 

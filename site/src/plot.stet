@@ -5,6 +5,7 @@ import ./cursor
 import ./job
 import ./line_labels { LineLabels }
 import ./lines
+import ./opened
 import ./regions { Place }
 import ./spotlight
 import ./surface { Surface }
@@ -22,7 +23,7 @@ pub view Plot() {
       role="img"
       aria-label="Each trade's climb through the floors, week by week"
     >
-      if job.is_replay { <RecordedLines/> }
+      if opened.is_replay { <RecordedLines/> }
       for trade in Trade.all { <Line trade={trade}/> }
     </svg>
     <LineLabels/>
@@ -95,11 +96,13 @@ view Line(trade: Trade) {
 }
 
 view RecordedLines() {
+  recorded = opened.recorded else return
+
   for trade in Trade.all {
     <path
       class="recorded"
       data-trade={trade.name}
-      d={lines.path(lines.climb(job.recorded.logs, trade))}
+      d={lines.path(lines.climb(recorded.logs, trade))}
     />
   }
 }

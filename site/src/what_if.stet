@@ -1,32 +1,40 @@
 // Replays the job with crews that work at another pace or start on another day.
 import ./findings { Findings }
 import ./job
+import ./opened { MadeUp }
 import ./plans { CrewPlan }
 import ./trades { Trade }
 import ./words
 
 pub view WhatIf() {
-  if job.is_mine {
-    <p class="what-if">
+  match opened.source {
+    :made_up(made_up) => <Replay made_up={made_up}/>
+    :mine => <p class="what-if">
       "Replays need a made-up site. Records say what each crew did, and not what it would have done at another pace or start."
     </p>
-  } else {
-    <Replay/>
   }
 }
 
-view Replay() {
+view Replay(made_up: MadeUp) {
+  plan = made_up.plan
+
   <div class="what-if">
     <p>"Change a crew, and the whole job is replayed with the same mishaps."</p>
     <div>
-      for trade in Trade.all { <CrewSliders trade={trade} crew={job.plan.crew(trade)}/> }
+      for trade in Trade.all {
+        <CrewSliders
+          trade={trade}
+          crew={plan.crew(trade)}
+          recorded={made_up.site.plan.crew(trade)}
+        />
+      }
     </div>
     <div class="row">
       <button
         class="small"
         data-tip="Sizes every crew to match the concreters' pace, and starts each as soon as it can."
-        disabled={job.plan == job.plan.on_one_beat()}
-        on.click={job.keep_one_beat()}
+        disabled={plan == plan.on_one_beat()}
+        on.click={opened.keep_one_beat()}
       >
         "Put all on one beat"
       </button>
@@ -35,12 +43,10 @@ view Replay() {
   </div>
 }
 
-view CrewSliders(trade: Trade, crew: CrewPlan) {
-  live recorded = job.site.plan.crew(trade)
-
+view CrewSliders(trade: Trade, crew: CrewPlan, recorded: CrewPlan) {
   <div class="crew-sliders" data-trade={trade.name}>
     <span class="trade-name">{trade.label}</span>
-    <label class.changed={crew.days_per_floor != @recorded.days_per_floor}>
+    <label class.changed={crew.days_per_floor != recorded.days_per_floor}>
       "{words.days(crew.days_per_floor)} a floor"
       <input
         type="range"
@@ -48,10 +54,10 @@ view CrewSliders(trade: Trade, crew: CrewPlan) {
         min="1"
         max={plans.slowest_pace}
         value={crew.days_per_floor}
-        on.input={job.change_crew(trade, CrewPlan { ..crew, days_per_floor: value })}
+        on.input={opened.change_crew(trade, CrewPlan { ..crew, days_per_floor: value })}
       />
     </label>
-    <label class.changed={crew.start != @recorded.start}>
+    <label class.changed={crew.start != recorded.start}>
       "From {job.dates.day_name(crew.start)}"
       <input
         type="range"
@@ -60,7 +66,7 @@ view CrewSliders(trade: Trade, crew: CrewPlan) {
         min="0"
         max={plans.latest_start}
         value={crew.start}
-        on.input={job.change_crew(trade, CrewPlan { ..crew, start: value })}
+        on.input={opened.change_crew(trade, CrewPlan { ..crew, start: value })}
       />
     </label>
   </div>
@@ -69,21 +75,24 @@ view CrewSliders(trade: Trade, crew: CrewPlan) {
 fn blocked_days(found: Findings) -> Int { found.crews.sum(crew => crew.blocked()) }
 
 view Outcomes() {
+  recorded = opened.recorded else return
+  recorded_overall = opened.recorded_overall else return
+
   <dl class="outcomes" aria-live="polite">
     <Outcome
       label="Last day's work"
       figure={job.dates.day_name(job.duration - 1)}
-      change={job.duration - job.recorded.day_count}
+      change={job.duration - recorded.day_count}
     />
     <Outcome
       label="Floor-days wasted"
       figure={job.overall.floors.wasted().with_commas()}
-      change={job.overall.floors.wasted() - job.recorded_overall.floors.wasted()}
+      change={job.overall.floors.wasted() - recorded_overall.floors.wasted()}
     />
     <Outcome
       label="Crew-days blocked"
       figure={blocked_days(job.overall).with_commas()}
-      change={blocked_days(job.overall) - blocked_days(job.recorded_overall)}
+      change={blocked_days(job.overall) - blocked_days(recorded_overall)}
     />
   </dl>
 }
