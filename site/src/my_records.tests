@@ -127,7 +127,7 @@ test "records that the browser had no room for are still the ones that are edite
   expect not is_asking(tab) and waste(tab) == "33 floor-days"
   tab.set_storage_full(false)
   submit_records(tab, one_more)
-  expect not is_asking(tab) and kept_text(tab) == one_more
+  expect not is_asking(tab) and stored_text(tab) == one_more
 }
 
 fn offer_file(tab: BrowserTab, text: Str, is_dropped: Bool = false) {
@@ -160,7 +160,7 @@ test "a refused file asks once it has been corrected in the field" {
   expect tab.has_text(css("dialog"), "Replace the kept records of Dock Street?")
   tab.click("Keep them")
   expect tab.value("Records") == twin_yard and tab.count(css("form [role=alert]")) == 0
-  expect kept_text(tab) == dock_street
+  expect stored_text(tab) == dock_street
 }
 
 test "Cancel forgets a refused file, so the next edit of the kept records asks nothing" {
@@ -209,7 +209,7 @@ type Step = add_line | open | cancel | choose_file | drop_refused_file
 
 const likely_steps = Step.all.list() + [Step.add_line, :add_line, :open, :open, :open]
 
-fn kept_text(tab: BrowserTab) -> Text {
+fn stored_text(tab: BrowserTab) -> Text {
   json.try_decode<Text>(tab.stored(:local, "records") else `""`) else panic("it's kept as JSON")
 }
 
@@ -254,25 +254,25 @@ test "whatever three tabs do in turn, no kept line is lost without a yes" {
       desk.has_changed_field = false
     }
 
-    before = kept_text(desk.tab)
+    before = stored_text(desk.tab)
     if not desk.has_changed_field { expect desk.tab.value("Records") == before }
     var given_up = ""
     if is_asking(desk.tab) {
       agrees = rng.chance(0.5)
       desk.tab.click(if agrees { "Replace them" } else { "Keep them" })
-      if agrees { given_up = desk.asked_about } else { expect kept_text(desk.tab) == before }
+      if agrees { given_up = desk.asked_about } else { expect stored_text(desk.tab) == before }
     } else {
       step = likely_steps[rng.below(likely_steps.size)]
       if desk.take_step(step, "{calendar.made_up.date(turn)},1,Concrete") is some(offered) {
         // He's asked just if there's something to lose.
         would_lose = before.lines().any(line => not offered.lines().has(line))
         expect is_asking(desk.tab) == would_lose
-        expect kept_text(desk.tab) == if would_lose { before } else { offered }
+        expect stored_text(desk.tab) == if would_lose { before } else { offered }
       }
     }
 
     desk.asked_about = before
-    after = kept_text(desk.tab)
+    after = stored_text(desk.tab)
     expect before.lines().all(line => after.lines().has(line) or given_up.lines().has(line))
   }
 }

@@ -33,10 +33,10 @@ pub var source = Source.numbered(first_site)
 // There are none if the foreman has chosen his own, and has none kept that can be opened.
 pub live records: Records? = match @source {
   :made_up(made_up) => Site { ..made_up.site, plan: made_up.plan }.records()
-  :mine => my_records.kept
+  :mine => my_records.kept_records
 }
 
-pub live needs_records = @source == :mine and my_records.kept is none
+pub live needs_records = @source == :mine and my_records.kept_records is none
 
 pub fn open(chosen: Source) { @source = chosen }
 

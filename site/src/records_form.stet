@@ -19,14 +19,16 @@ const example = """
   """
 
 pub view RecordsForm(on.change, on.open, on.cancel) {
-  var draft = Draft.of_kept(my_records.text)
+  var draft = Draft.of_kept(my_records.kept_text)
   var chosen: File? = none
   var problem: Text? = none
 
+  // This keeps the field up to date on the screen. `keep` covers a save that the tab never heard
+  // of.
   task follow_kept_text {
-    restart on my_records.text
+    restart on my_records.kept_text
 
-    @draft = @draft.following(my_records.text)
+    @draft = @draft.following(my_records.kept_text)
   }
 
   task report_change {
@@ -75,7 +77,7 @@ pub view RecordsForm(on.change, on.open, on.cancel) {
         >
           <Icon name={icons.file_up}/> "Choose a file"
         </uploads.FileButton>
-        if my_records.kept is not none {
+        if my_records.kept_records is not none {
           <button type="button" class="ghost" on.click={on.cancel()}>"Cancel"</button>
         }
       </div>
