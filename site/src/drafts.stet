@@ -1,5 +1,5 @@
-// A text that's offered in place of the kept one, and when the page asks before keeping it. Here and
-// in my_records.stet, `kept_text` is none if the browser keeps none.
+// A text that's offered in place of the kept one, and when the page asks before keeping it. Here
+// and in my_records.stet, `kept_text` is none if the browser keeps none.
 
 // A file stays a file, however it's corrected in the field.
 pub type Origin = field(began_as: Text) | file
@@ -46,13 +46,19 @@ pub fn Draft.question(self, kept_text: Str?) -> Question? {
 // was edited without asking.
 pub proof fn newer_text_is_safe(began: Str, typed: Str, meanwhile: Str?, kept_text: Str?) {
   require typed != began and typed != (meanwhile else "")
-  claim Draft { ..Draft.of_kept(began), text: typed }.following(meanwhile).question(kept_text)
-    == (if kept_text is none or kept_text == began or kept_text == typed { none } else { some(Question.changed_since_editing_began) })
+
+  spec asked =
+    Draft { ..Draft.of_kept(began), text: typed }.following(meanwhile).question(kept_text)
+  claim (asked is none) == (kept_text is none or kept_text == began or kept_text == typed)
+  claim asked != :file_would_replace
 }
 
 // A file never replaces a different text without asking, even once it's been corrected.
 pub proof fn files_are_no_edits(chosen: Str, corrected: Str, meanwhile: Str?, kept_text: Str?) {
   require corrected != (meanwhile else "")
-  claim Draft { ..Draft.of_file(chosen), text: corrected }.following(meanwhile).question(kept_text)
-    == (if kept_text is none or kept_text == corrected { none } else { some(Question.file_would_replace) })
+
+  spec asked =
+    Draft { ..Draft.of_file(chosen), text: corrected }.following(meanwhile).question(kept_text)
+  claim (asked is none) == (kept_text is none or kept_text == corrected)
+  claim asked != :changed_since_editing_began
 }

@@ -55,13 +55,14 @@ test "the first records to be typed stay in their field when another tab keeps s
   expect is_asking(first) and waste(second) == "33 floor-days"
 }
 
-type FirstChange = typed_and_deleted | indented | refused_file
+type FirstChange = typed_and_deleted | indented | new_line | refused_file
 
 test "a first form stays open once it's been changed in any way, when another tab keeps records" {
   first = open_tab("/?site=mine")
   match each(FirstChange.all) {
     :typed_and_deleted => for text in ["Hut", ""] { first.type("Records", text) }
     :indented => first.press_in("Records", "tab")
+    :new_line => first.press_in("Records", "enter")
     :refused_file => offer_file(first, "Hut,41")
   }
 

@@ -4,6 +4,7 @@ import uploads
 import extra/code_view
 import ./drafts { Draft }
 import ./my_records
+import ./opened
 import ./trades { Trade }
 import ./words
 
@@ -18,7 +19,27 @@ const example = """
   2026-09-21,3,Concrete
   """
 
-pub view RecordsForm(on.change, on.open, on.cancel) {
+// Editing begins with "Edit records", or with the first change to the field, so that a form that's
+// in use stays open even if another tab keeps the first records. It ends when the records are
+// opened, with "Cancel", or on going to another site.
+var is_editing = false
+
+// When it closes, it forgets its field and any refusal.
+pub live is_open = @is_editing or opened.needs_records
+
+pub fn start_editing() {
+  @is_editing = true
+  Window.focus("records")
+}
+
+pub fn stop_editing() { @is_editing = false }
+
+fn return_to_chart() {
+  stop_editing()
+  Window.focus("edit-records")
+}
+
+pub view RecordsForm(on.open) {
   var draft = Draft.of_kept(my_records.kept_text)
   var chosen: File? = none
   var problem: Text? = none
@@ -31,21 +52,18 @@ pub view RecordsForm(on.change, on.open, on.cancel) {
     @draft = @draft.following(my_records.kept_text)
   }
 
-  task report_change {
-    run while @draft.is_changed()
-
-    on.change()
-  }
-
   // A file only goes into the field if it needs correcting.
   fn open_draft(take offered: Draft) {
     @problem = none
     is_kept = await my_records.keep(offered) catch refusal {
+      if offered.is_changed() { @is_editing = true }
       (@draft, @problem) = (offered, words.refusal(refusal))
       return
     }
 
-    if is_kept { await on.open() }
+    if not is_kept { return }
+    return_to_chart()
+    await on.open()
   }
 
   // The file button's own handler can't ask, since its question may be taken for a stale one.
@@ -65,7 +83,12 @@ pub view RecordsForm(on.change, on.open, on.cancel) {
       <h2>"Paste your records, or choose a file"</h2>
       // Escape frees the Tab key here, so it mustn't clear the brush too.
       <div on.keydown.escape={event.stop_propagation()}>
-        <code_view.CodeField id="records" aria-label="Records" value={edit @draft.text}/>
+        <code_view.CodeField
+          id="records"
+          aria-label="Records"
+          value={edit @draft.text}
+          on.input={@is_editing = true}
+        />
       </div>
       if @problem is some(problem) { <p class="alert danger" role="alert">{problem}</p> }
       <div class="row">
@@ -78,7 +101,7 @@ pub view RecordsForm(on.change, on.open, on.cancel) {
           <Icon name={icons.file_up}/> "Choose a file"
         </uploads.FileButton>
         if my_records.kept_records is not none {
-          <button type="button" class="ghost" on.click={on.cancel()}>"Cancel"</button>
+          <button type="button" class="ghost" on.click={return_to_chart()}>"Cancel"</button>
         }
       </div>
     </uploads.DropZone>
