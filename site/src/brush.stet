@@ -14,8 +14,8 @@ var drag: Drag? = none
 live choice = if @drag is some(drag) { @settled.after(drag) } else { @settled }
 
 pub live floors = choices.fitted(@choice.floors, job.floor_count)
-pub live weeks = choices.fitted(@choice.weeks, job.week_count)
-pub live is_whole = @floors.size() == job.floor_count and @weeks.size() == job.week_count
+pub live weeks = choices.fitted(@choice.weeks, job.chart_weeks)
+pub live is_whole = @floors.size() == job.floor_count and @weeks.size() == job.chart_weeks
 pub live is_dragging = @drag is not none
 pub live region = job.region_of(@floors, @weeks)
 pub live found = Findings(job.shown, @region)
@@ -29,13 +29,13 @@ fn as_shown(choice: Choice) -> Choice {
   if opened.needs_records { return choice }
   Choice {
     floors: choices.unless_all(choice.floors, job.floor_count),
-    weeks: choices.unless_all(choice.weeks, job.week_count),
+    weeks: choices.unless_all(choice.weeks, job.chart_weeks),
   }
 }
 
 // A replay or another tab's records can shrink the chart, and the brush goes on from what's left.
 task keep_to_chart {
-  restart on job.floor_count, job.week_count
+  restart on job.floor_count, job.chart_weeks
 
   @settled = as_shown(@settled)
 }

@@ -1,5 +1,6 @@
 import ./model
 import ./plans { CrewPlan, Pace, Plan, Setback }
+import ./progress
 import ./sites
 import ./sketches { floor_log }
 
@@ -99,7 +100,7 @@ test "a crew that could have gone to a higher floor is away, and not blocked" {
 expect crew_status([], :paint, 3) == :not_started
 
 fn expect_as_modeled(logs: [FloorLog]) {
-  for crew, diary in model.diaries(logs, plans.duration(logs) + 1) {
+  for crew, diary in model.diaries(logs, progress.days_to_latest_record(logs) + 1) {
     for day, status in diary {
       trade = Trade.all[crew]
       expect (trade, day, crew_status(logs, trade, day)) == (trade, day, status)
@@ -132,7 +133,7 @@ test "records that are repeated and out of order give the same answers" {
   logs = sites.numbered(each(3, 12)).plan.records()
   jumbled = logs.map(log => FloorLog(log.visits.reversed() + log.visits))
   for trade in Trade.all {
-    for day in 0..plans.duration(logs) {
+    for day in 0..progress.days_to_latest_record(logs) {
       expect crew_status(jumbled, trade, day) == crew_status(logs, trade, day)
     }
   }

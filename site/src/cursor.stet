@@ -11,11 +11,11 @@ var chosen_day: Day? = none
 var pointer: Place? = none
 pub var is_playing = false
 
-pub live last_day = job.shown.day_count - 1
+pub live last_day = job.counted_days - 1
 
 // Until a day is chosen, it's the latest of a job that's under way. In one that's over, it's the
 // middle, when there's the most to see.
-live opening_day = if job.is_under_way { @last_day } else { job.day_count / 2 }
+live opening_day = if job.is_under_way { @last_day } else { job.chart_days / 2 }
 pub live resting_day: Day = min(@chosen_day else @opening_day, @last_day)
 
 live whole_chart = tallies.whole(job.shown)

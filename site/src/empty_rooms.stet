@@ -99,7 +99,9 @@ view Length(wait: Wait, longest: Int) {
   <span class="length" class.roomy={job.is_under_way}>
     <span>
       "{wait.days}"
-      if job.is_under_way and wait.from + wait.days == job.duration { <small>" so far"</small> }
+      if job.is_under_way and wait.from + wait.days == job.days_to_latest_record {
+        <small>" so far"</small>
+      }
     </span>
     <span class="bar"><span style.width="{words.share(wait.days, longest)}%"></span></span>
   </span>

@@ -1,5 +1,6 @@
 import ./model
 import ./plans
+import ./progress
 import ./regions { Span }
 import ./sites
 import ./sketches { floor_log }
@@ -53,7 +54,7 @@ test "trades that tie share the blame" {
 
 test "any brush on any site agrees with a second way of counting" (site: u8, corners: [u8; 4]) {
   logs = sites.numbered(site).plan.records()
-  tower = Survey(logs, plans.duration(logs))
+  tower = progress.survey_to_latest_record(logs)
   region = Region {
     floors: Span.between(Int(corners[0]) % logs.size, Int(corners[1]) % logs.size),
     days: Span.between(Int(corners[2]) % tower.day_count, Int(corners[3]) % tower.day_count),
@@ -78,7 +79,7 @@ test "any brush on any site agrees with a second way of counting" (site: u8, cor
 
 test "every day from a crew's first record to its last is counted once" (site: u8) {
   logs = sites.numbered(site).plan.records()
-  tower = Survey(logs, plans.duration(logs))
+  tower = progress.survey_to_latest_record(logs)
   for crew in Findings(tower, tallies.whole(tower)).crews {
     days = logs.flat_map(log => log.days_worked(crew.trade)).sorted()
     expect crew.total() == days[days.size - 1] - days[0] + 1
@@ -96,7 +97,7 @@ test "when one crew is called away from a job on one beat, no other trade is bla
 ) {
   plan = plans.Plan { floor_count: 6, crews, setbacks: [:called_away(absent, from, days)] }
   logs = plan.on_one_beat().records()
-  tower = Survey(logs, plans.duration(logs))
+  tower = progress.survey_to_latest_record(logs)
   for holdup in Findings(tower, tallies.whole(tower)).holdups {
     expect holdup.trade == absent or holdup.days() == 0
   }

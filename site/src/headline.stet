@@ -45,7 +45,7 @@ view AboutMyRecords() {
     </button>
   </p>
   if job.is_under_way {
-    latest = job.duration - 1
+    latest = job.days_to_latest_record - 1
     <p class="under-way">
       <span class="badge warning">"Under way"</span>
       " Counted up to {job.dates.day_name(latest)}, in week {calendar.week_of(latest) + 1}, with {job.floors_done} of {@floors} done."

@@ -4,7 +4,6 @@ import ./causes { Cause }
 import ./findings { Findings }
 import ./omissions
 import ./opened
-import ./plans
 import ./progress
 import ./records { Records }
 import ./regions { Region, Span }
@@ -20,17 +19,26 @@ pub live floor_count = @logs.size
 pub live floors_done = progress.floors_done(@logs)
 pub live is_under_way = @floors_done < @floor_count
 pub live missing_dones = omissions.find(@logs)
-pub live duration = plans.duration(@logs)
+
+// The job has three lengths, and each is at least as long as the one before. The first is the days
+// from week 1's Monday to the latest record, which in a replay is the replay's.
+pub live days_to_latest_record = progress.days_to_latest_record(@logs)
+
+// The days that have a status. There are more only where a finished tower stands to the chart's
+// end.
+pub live counted_days = @shown.day_count
+
+// The chart's width, which is whole weeks.
+pub live chart_days = @chart_weeks * calendar.days_in_week
 
 // The chart never shrinks below the records, so that a quicker replay is seen to end sooner.
-pub live week_count = if opened.is_replay and opened.recorded is some(recorded) {
-  calendar.weeks_to_cover(max(@duration, recorded.day_count))
+pub live chart_weeks = if opened.is_replay and opened.days_without_replay is some(days) {
+  calendar.weeks_to_cover(max(@days_to_latest_record, days))
 } else {
-  calendar.weeks_to_cover(@duration)
+  calendar.weeks_to_cover(@days_to_latest_record)
 }
 
-pub live day_count = @week_count * calendar.days_in_week
-pub live shown = progress.survey_so_far(@logs, @day_count, closed: @records.closed_days())
+pub live shown = progress.survey_so_far(@logs, @chart_days, closed: @records.closed_days())
 pub live spells = @shown.spells()
 pub live overall = Findings(@shown, tallies.whole(@shown))
 
@@ -41,9 +49,9 @@ pub live idle_causes = @shown_causes.filter(cause => cause != :working)
 
 // The chart has whole weeks, but the count may end partway through the last.
 pub fn region_of(floors: Span, weeks: Span) -> Region {
-  Region { floors, days: calendar.days_of(weeks).before(@shown.day_count) }
+  Region { floors, days: calendar.days_of(weeks).before(@counted_days) }
 }
 
 // These give a place on the chart as a percentage of its width or its height.
-pub fn across(days: Int) -> F64 { 100.0 * F64(days) / F64(@day_count) }
+pub fn across(days: Int) -> F64 { 100.0 * F64(days) / F64(@chart_days) }
 pub fn up(floors: Int) -> F64 { 100.0 * F64(floors) / F64(@floor_count) }

@@ -15,7 +15,7 @@ pub view LineLabels() {
   live tips = Trade.all.filter_map(trade => Tip { trade, at: try lines.tip(job.shown.logs, trade) })
   live roof = F64(job.floor_count)
   live at_roof = @tips.filter(tip => tip.at.height == @roof).sorted_by(tip => tip.at.day)
-  live ends = @at_roof.map(tip => tip.at.day * @width / job.day_count)
+  live ends = @at_roof.map(tip => tip.at.day * @width / job.chart_days)
   live places = lines.spread(@ends, @gap, @width)
 
   // The gap between names is the strip's height, so that it grows with the size of the text.
@@ -69,7 +69,7 @@ fn share_of_tower(tip: Tip) -> F64 { tip.at.height / F64(job.floor_count) }
 
 // It's on the side that's toward the middle of the plot, where there's room for it.
 view TipLabel(tip: Tip, rise: Int) {
-  live is_leftward = tip.at.day > job.day_count / 2
+  live is_leftward = tip.at.day > job.chart_days / 2
 
   <div
     class="tip"

@@ -33,9 +33,9 @@ pub view FloorBars() {
 
 pub view WeekBars() {
   live counts =
-    List.filled_by(job.week_count, week => tally_of(brush.floors, Span.between(week, week)))
+    List.filled_by(job.chart_weeks, week => tally_of(brush.floors, Span.between(week, week)))
   live longest = most_empty(@counts)
-  live label_every = job.week_count.ceil_div(11)
+  live label_every = job.chart_weeks.ceil_div(11)
 
   <div class="week-captions">
     <small>"Week"</small>

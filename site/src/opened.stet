@@ -4,9 +4,9 @@ import ./my_records
 import ./plans { CrewPlan, Plan }
 import ./records { Records }
 import ./sites { Site }
-import ./survey { Survey }
 import ./tallies
 import ./trades { Trade }
+import ./progress
 
 pub type Source = made_up(MadeUp) | mine
 
@@ -51,12 +51,15 @@ pub live is_replay = @source is :made_up(made_up) and made_up.plan != made_up.si
 live made_up_site: Site? = if @source is :made_up(made_up) { made_up.site } else { none }
 
 // The site as it was recorded, which a replay is drawn over and compared with.
-pub live recorded = @made_up_site.map(site => {
-  logs = site.plan.records()
-  Survey(logs, plans.duration(logs))
-})
+pub live logs_without_replay = @made_up_site.map(site => site.plan.records())
 
-pub live recorded_overall = @recorded.map(survey => Findings(survey, tallies.whole(survey)))
+pub live days_without_replay =
+  @logs_without_replay.map(logs => progress.days_to_latest_record(logs))
+
+pub live findings_without_replay = @logs_without_replay.map(logs => {
+  recorded = progress.survey_to_latest_record(logs)
+  Findings(recorded, tallies.whole(recorded))
+})
 
 pub fn change_crew(trade: Trade, crew: CrewPlan) {
   if edit @source is :made_up(made_up) { made_up.plan = made_up.plan.with_crew(trade, crew) }

@@ -1,11 +1,12 @@
 import ./model
 import ./plans { CrewPlan, Plan }
+import ./progress
 import ./sites
 import ./sketches { floor_log }
 
 fn standings_for(plan: Plan, floors: Span) -> Standings {
   logs = plan.records()
-  Standings(Survey(logs, plans.duration(logs)), floors)
+  Standings(progress.survey_to_latest_record(logs), floors)
 }
 
 // The electricians leave the second floor for five days, and the plasterers are stuck behind them
@@ -36,7 +37,7 @@ test "with no records, it's too early to say" {
 
 fn standings_so_far(sketches: [Str], floors: Span) -> Standings {
   logs = sketches.map(floor_log)
-  Standings(Survey(logs, plans.duration(logs)), floors)
+  Standings(progress.survey_to_latest_record(logs), floors)
 }
 
 // The concreters have far more own days, and the electricians' days on floor 2 don't count yet.

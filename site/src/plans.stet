@@ -117,17 +117,3 @@ pub fn Plan.records(self) -> List<FloorLog> {
 
   tower.map(it => FloorLog(it.visits))
 }
-
-// How many days the records cover, up to and including the last day's work.
-pub fn duration(logs: [FloorLog]) -> Size {
-  claim every log in logs {
-    every visit in log.visits { visit.day < result }
-  }
-
-  claim result == 0
-    or (any log in logs {
-      any visit in log.visits { visit.day == result - 1 }
-    })
-
-  logs.flat_map(log => log.visits.map(visit => visit.day + 1)).max() else 0
-}

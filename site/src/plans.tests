@@ -1,3 +1,4 @@
+import ./progress
 import ./sketches { floor_log }
 
 fn plan_of(floor_count: Size, pace: Pace, setbacks: List<Setback> = []) -> Plan {
@@ -7,7 +8,7 @@ fn plan_of(floor_count: Size, pace: Pace, setbacks: List<Setback> = []) -> Plan 
 test "crews follow one another as soon as the work is dry" {
   logs = plan_of(2, 2).records()
   expect logs == [floor_log("CC....WWPP...SS.....TT.JJ"), floor_log("..CC....WWPP...SS.....TT.JJ")]
-  expect duration(logs) == 27
+  expect progress.days_to_latest_record(logs) == 27
 }
 
 test "a crew that's short of parts goes on upstairs, and comes back" {
@@ -21,7 +22,7 @@ test "a crew that's called away picks up where it left off" {
   expect logs == [floor_log("CC....WWP..P...SS.....TT.JJ")]
 }
 
-expect duration(plan_of(0, 2).records()) == 0
+expect progress.days_to_latest_record(plan_of(0, 2).records()) == 0
 
 type Few = Int where 0 <= it <= 5
 type Days = Int where 0 <= it <= 40
@@ -61,7 +62,9 @@ test "made-up records could have happened" (
 
 test "with no mishaps, one beat wastes nothing" (crews: [CrewPlan; 6]) {
   logs = Plan { floor_count: 3, crews }.on_one_beat().records()
-  for day in 0..duration(logs) { expect logs.all(log => log.status(day).blamed() is none) }
+  for day in 0..progress.days_to_latest_record(logs) {
+    expect logs.all(log => log.status(day).blamed() is none)
+  }
 }
 
 test "every mishap shows in the records, whatever the crews' paces and luck" (
@@ -78,7 +81,7 @@ test "every mishap shows in the records, whatever the crews' paces and luck" (
   }
 
   for (trade, floor, days) in shortages {
-    statuses = List.filled_by(duration(logs), day => logs[floor].status(day))
+    statuses = List.filled_by(progress.days_to_latest_record(logs), day => logs[floor].status(day))
     expect statuses.count(status => status == :unfinished(trade)) >= days
   }
 }

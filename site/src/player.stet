@@ -17,7 +17,7 @@ pub view Player() {
     aria-valuetext={job.dates.day_name(cursor.resting_day)}
     min="0"
     max={cursor.last_day}
-    style.--reach={F64(job.shown.day_count) / F64(job.day_count)}
+    style.--reach={F64(job.counted_days) / F64(job.chart_days)}
     value={cursor.resting_day}
     on.input={cursor.choose(value)}
   />

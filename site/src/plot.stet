@@ -14,11 +14,11 @@ import ./trades { Trade }
 import ./words
 
 pub view Plot() {
-  <div class="plot" style.--weeks={job.week_count}>
+  <div class="plot" style.--weeks={job.chart_weeks}>
     for i, spell in job.spells key i { <Shading spell={spell}/> }
     <svg
       class="lines"
-      viewBox="0 -{job.floor_count} {job.day_count} {job.floor_count}"
+      viewBox="0 -{job.floor_count} {job.chart_days} {job.floor_count}"
       preserveAspectRatio="none"
       role="img"
       aria-label="Each trade's climb through the floors, week by week"
@@ -53,7 +53,7 @@ view Readout(place: Place) {
     style.width="{job.across(1)}%"
     style.bottom="{job.up(place.floor)}%"
   >
-    <p class="readout" class.leftward={place.day > job.day_count / 2}>
+    <p class="readout" class.leftward={place.day > job.chart_days / 2}>
       <b>"Floor {place.floor + 1} · {job.dates.day_name(place.day)} "</b>
       {words.floor_story(job.shown, place)}
     </p>
@@ -96,13 +96,9 @@ view Line(trade: Trade) {
 }
 
 view RecordedLines() {
-  recorded = opened.recorded else return
+  logs = opened.logs_without_replay else return
 
   for trade in Trade.all {
-    <path
-      class="recorded"
-      data-trade={trade.name}
-      d={lines.path(lines.climb(recorded.logs, trade))}
-    />
+    <path class="recorded" data-trade={trade.name} d={lines.path(lines.climb(logs, trade))}/>
   }
 }

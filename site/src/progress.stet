@@ -1,7 +1,6 @@
 // How far a job has got, and where its count ends.
 import ./crews
 import ./floors { Day, FloorLog, is_marked_done }
-import ./plans
 import ./survey { Survey }
 import ./trades { Trade }
 
@@ -9,6 +8,25 @@ pub fn floors_done(logs: [FloorLog]) -> Size {
   claim result == logs.count(log => every trade: Trade { is_marked_done(log, trade) })
 
   logs.count(log => Trade.all.all(trade => log.is_finished_by(trade)))
+}
+
+// How many days the records cover, up to and including the last day's work.
+pub fn days_to_latest_record(logs: [FloorLog]) -> Size {
+  claim every log in logs {
+    every visit in log.visits { visit.day < result }
+  }
+
+  claim result == 0
+    or (any log in logs {
+      any visit in log.visits { visit.day == result - 1 }
+    })
+
+  logs.flat_map(log => log.visits.map(visit => visit.day + 1)).max() else 0
+}
+
+// For a site that was never closed, and with no chart to fill.
+pub fn survey_to_latest_record(logs: [FloorLog]) -> Survey {
+  Survey(logs, days_to_latest_record(logs))
 }
 
 // The latest record ends the count. But a tower that's all done and dry by then has nothing more to
@@ -20,7 +38,7 @@ pub fn survey_so_far(logs: [FloorLog], chart_days: Size, closed: Set<Day> = Set(
   }
 
   // The closed days have no say in where the count ends.
-  spec end = plans.duration(logs)
+  spec end = days_to_latest_record(logs)
   claim result.day_count
     == (if every log in logs { log.status(end) == :done } { max(chart_days, end) } else { end })
 
@@ -43,7 +61,7 @@ pub fn survey_so_far(logs: [FloorLog], chart_days: Size, closed: Set<Day> = Set(
     }
   }
 
-  recorded_days = plans.duration(logs)
+  recorded_days = days_to_latest_record(logs)
   is_over = logs.all(log => log.status(recorded_days) == :done)
 
   // If the floors are all done by then, no crew has anything left to do on any later day.

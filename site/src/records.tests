@@ -1,7 +1,7 @@
 import ./plans { CrewPlan, Plan }
 import ./findings { Findings }
+import ./progress
 import ./sites { Site }
-import ./survey { Survey }
 import ./tallies
 import ./sketches { dock_street, floor_log, quay_lane }
 
@@ -102,7 +102,7 @@ test "a text with no records is refused" {
 }
 
 test "records can reach week 104, and no further" {
-  expect plans.duration(read("{quay_lane}\n2027-08-27,3,Concrete").logs) == 520
+  expect progress.days_to_latest_record(read("{quay_lane}\n2027-08-27,3,Concrete").logs) == 520
   expect refusal_of("{quay_lane}\n2027-08-30,3,Concrete") == :too_long(105, 2, 13)
   expect refusal_of("A,1\n9999-12-31,1,Paint\n0000-01-03,1,Paint") == :too_long(521_775, 3, 2)
 }
@@ -201,8 +201,8 @@ test "any closed days are saved once each, in date order, and open again" (days:
 fn expect_same_when_reopened(saved: Records) {
   opened = read(saved.write())
   expect opened.name == saved.name
-  before = Survey(saved.logs, plans.duration(saved.logs))
-  after = Survey(opened.logs, plans.duration(opened.logs))
+  before = progress.survey_to_latest_record(saved.logs)
+  after = progress.survey_to_latest_record(opened.logs)
   skipped = saved.dates.day_of(opened.dates.date(0))
   expect before.rows == after.rows.map(row => List.filled(skipped, floors.Status.unbuilt) + row)
   expect Findings(before, tallies.whole(before)) == Findings(after, tallies.whole(after))

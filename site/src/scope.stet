@@ -16,7 +16,7 @@ pub view Scope() {
     <SpanSlider
       noun="week"
       span={brush.weeks}
-      count={job.week_count}
+      count={job.chart_weeks}
       on.choose={brush.choose_weeks(value)}
     />
     <button class="small" disabled={brush.is_whole} on.click={brush.clear()}>"Clear brush"</button>

@@ -67,7 +67,7 @@ pub view Surface(axes: Axes) {
 fn place_under(pointer: PointerEvent) -> Place {
   Place {
     floor: step_at(1.0 - pointer.y / pointer.height, job.floor_count),
-    day: step_at(pointer.x / pointer.width, job.day_count),
+    day: step_at(pointer.x / pointer.width, job.chart_days),
   }
 }
 

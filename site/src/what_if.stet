@@ -75,24 +75,24 @@ view CrewSliders(trade: Trade, crew: CrewPlan, recorded: CrewPlan) {
 fn blocked_days(found: Findings) -> Int { found.crews.sum(crew => crew.blocked()) }
 
 view Outcomes() {
-  recorded = opened.recorded else return
-  recorded_overall = opened.recorded_overall else return
+  days_without_replay = opened.days_without_replay else return
+  without_replay = opened.findings_without_replay else return
 
   <dl class="outcomes" aria-live="polite">
     <Outcome
       label="Last day's work"
-      figure={job.dates.day_name(job.duration - 1)}
-      change={job.duration - recorded.day_count}
+      figure={job.dates.day_name(job.days_to_latest_record - 1)}
+      change={job.days_to_latest_record - days_without_replay}
     />
     <Outcome
       label="Floor-days wasted"
       figure={job.overall.floors.wasted().with_commas()}
-      change={job.overall.floors.wasted() - recorded_overall.floors.wasted()}
+      change={job.overall.floors.wasted() - without_replay.floors.wasted()}
     />
     <Outcome
       label="Crew-days blocked"
       figure={blocked_days(job.overall).with_commas()}
-      change={blocked_days(job.overall) - blocked_days(recorded_overall)}
+      change={blocked_days(job.overall) - blocked_days(without_replay)}
     />
   </dl>
 }
