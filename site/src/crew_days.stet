@@ -30,10 +30,13 @@ view CrewBar(crew: CrewTally, longest: Int) {
   <li class="crew" data-trade={crew.trade.name}>
     <span class="trade-name">{crew.trade.label}</span>
     <span class="bar">
-      <span data-cause="working" style.width="{words.share(crew.working, longest)}%"></span>
-      <span data-cause="blocked" style.width="{words.share(crew.blocked(), longest)}%"></span>
-      <span data-cause="drying" style.width="{words.share(crew.waiting_to_dry, longest)}%"></span>
-      <span data-cause="away" style.width="{words.share(crew.away, longest)}%"></span>
+      <span data-cause="working" style.width="{words.bar_width(crew.working, longest)}%"></span>
+      <span data-cause="blocked" style.width="{words.bar_width(crew.blocked(), longest)}%"></span>
+      <span
+        data-cause="drying"
+        style.width="{words.bar_width(crew.waiting_to_dry, longest)}%"
+      ></span>
+      <span data-cause="away" style.width="{words.bar_width(crew.away, longest)}%"></span>
     </span>
     <span class="summary">{words.crew_summary(crew, brush.is_whole)}</span>
   </li>

@@ -119,8 +119,8 @@ pub spec fn answers_for(
   }
 }
 
-// The crew's day if the site was open.
-pub fn crew_status(logs: [FloorLog], trade: Trade, day: Day) -> CrewStatus {
+// This knows nothing of closed days. For what the page shows, call `closures.crew_status`.
+pub fn crew_status_if_site_open(logs: [FloorLog], trade: Trade, day: Day) -> CrewStatus {
   claim result != :closed
 
   // A crew that was on several floors has its day on the lowest.
@@ -224,11 +224,14 @@ pub proof fn off_site_is_no_excuse(
   day: Day,
 ) {
   require floor < logs.size and left < came
-  require crew_status(logs, holder, left) is :working(_)
-  require every between in left + 1..came { crew_status(logs, holder, between) is :away(_) }
+  require crew_status_if_site_open(logs, holder, left) is :working(_)
+  require every between in left + 1..came {
+    crew_status_if_site_open(logs, holder, between) is :away(_)
+  }
+
   require logs[floor].has_visit(holder, came) and not logs[floor].began_before(holder, came)
   require logs[floor].turn(day) == :open_to(holder)
-  claim if crew_status(logs, behind, day) is :blocked(at, blamed) and at == floor {
+  claim if crew_status_if_site_open(logs, behind, day) is :blocked(at, blamed) and at == floor {
     blamed == holder
   }
 

@@ -103,6 +103,6 @@ view Length(wait: Wait, longest: Int) {
         <small>" so far"</small>
       }
     </span>
-    <span class="bar"><span style.width="{words.share(wait.days, longest)}%"></span></span>
+    <span class="bar"><span style.width="{words.bar_width(wait.days, longest)}%"></span></span>
   </span>
 }

@@ -138,8 +138,8 @@ pub fn FloorLog.is_turn_of(self, trade: Trade, day: Day) -> Bool {
   @turn(day) == :open_to(trade)
 }
 
-// The day's status if the site was open.
-pub fn FloorLog.status(self, day: Day) -> Status {
+// This knows nothing of closed days. For what the page shows, call `closures.floor_status`.
+pub fn FloorLog.status_if_site_open(self, day: Day) -> Status {
   claim result != :closed
 
   spec is_worked = any visit in @visits { visit.day == day }
@@ -217,7 +217,7 @@ pub fn FloorLog.status(self, day: Day) -> Status {
 pub proof fn later_records_change_nothing(log: FloorLog, longer: FloorLog, day: Day) {
   require every visit in log.visits { visit.day > day or longer.visits.has(visit) }
   require every visit in longer.visits { visit.day > day or log.visits.has(visit) }
-  claim longer.status(day) == log.status(day)
+  claim longer.status_if_site_open(day) == log.status_if_site_open(day)
 
   prove every trade: Trade {
     longer.has_visit(trade, day) == log.has_visit(trade, day)

@@ -59,7 +59,7 @@ view IdleParts(tally: FloorTally, longest: Int) {
     for cause in job.idle_causes {
       <span
         data-cause={cause.name}
-        style.flex-basis="{words.share(cause.days_in(tally), longest)}%"
+        style.flex-basis="{words.bar_width(cause.days_in(tally), longest)}%"
       ></span>
     }
   </div>

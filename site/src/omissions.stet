@@ -27,7 +27,7 @@ pub fn find(logs: [FloorLog]) -> List<Omission> {
   // to come back there.
   claim every floor, log in logs {
     every day: Day {
-      if has_finished(log, :joinery, day) and log.status(day).blamed() is some(trade) {
+      if has_finished(log, :joinery, day) and log.status_if_site_open(day).blamed() is some(trade) {
         result.has(Omission { floor, trade })
           or (any visit in log.visits { visit.trade == trade and visit.day > day })
       }

@@ -1,5 +1,5 @@
-// Which trade was the slowest on some floors. It takes no weeks, since within a few weeks every
-// busy crew would tie.
+// Which trade was the slowest on the brushed floors. It takes no weeks, since within a few weeks
+// every busy crew would tie.
 import ./crews
 import ./floors { is_marked_done }
 import ./regions { Span }
@@ -7,8 +7,8 @@ import ./survey { Survey, worked_on }
 import ./trades { Trade }
 
 // The days that are a crew's own doing, which leaves out all of its waiting, on the floors that it
-// has finished.
-pub data OwnDays { trade: Trade, working: Size, away: Size, floors: Size }
+// has finished. `finished_count` is how many of those there are.
+pub data OwnDays { trade: Trade, working: Size, away: Size, finished_count: Size }
 
 pub fn OwnDays.total(self) -> Int { Int(@working) + @away }
 
@@ -16,67 +16,69 @@ pub fn OwnDays.total(self) -> Int { Int(@working) + @away }
 fn OwnDays.is_slower_than(self, other: OwnDays) -> Bool {
   claim result == outlasts(self, other)
 
-  i128(@total()) * other.floors > i128(other.total()) * @floors
+  i128(@total()) * other.finished_count > i128(other.total()) * @finished_count
 }
 
 spec fn outlasts(crew: OwnDays, other: OwnDays) -> Bool {
   opaque
 
-  (crew.working + crew.away) * other.floors > (other.working + other.away) * crew.floors
+  (crew.working + crew.away) * other.finished_count
+    > (other.working + other.away) * crew.finished_count
 }
 
 // The rule is stated with these, from the records and from the crews' rows, which the survey's
 // claims tie to them.
-pub spec fn is_compared(survey: Survey, floors: Span, trade: Trade, floor: Int) -> Bool {
-  floors.first <= floor < floors.end
+pub spec fn is_compared(survey: Survey, brushed: Span, trade: Trade, floor: Int) -> Bool {
+  brushed.first <= floor < brushed.end
     and floor < survey.logs.size
     and is_marked_done(survey.logs[floor], trade)
 }
 
-pub spec fn floors_finished(survey: Survey, floors: Span, trade: Trade) -> Int {
-  require floors.end <= survey.logs.size
+pub spec fn floors_finished(survey: Survey, brushed: Span, trade: Trade) -> Int {
+  require brushed.end <= survey.logs.size
 
-  survey.logs[floors.first..floors.end].count(log => is_marked_done(log, trade))
+  survey.logs[brushed.first..brushed.end].count(log => is_marked_done(log, trade))
 }
 
-pub spec fn days_at_work(survey: Survey, floors: Span, trade: Trade) -> Int {
+pub spec fn days_worked_on_finished(survey: Survey, brushed: Span, trade: Trade) -> Int {
   range_list(0, survey.day_count).count(day => {
-    any floor in floors.first..floors.end {
-      is_compared(survey, floors, trade, floor) and worked_on(survey, trade, floor, day)
+    any floor in brushed.first..brushed.end {
+      is_compared(survey, brushed, trade, floor) and worked_on(survey, trade, floor, day)
     }
   })
 }
 
-pub spec fn days_off_site(survey: Survey, floors: Span, trade: Trade) -> Int {
+pub spec fn days_off_site(survey: Survey, brushed: Span, trade: Trade) -> Int {
   survey.crew_rows[Int(trade)].count(
-    it => it is :away(floor) and is_compared(survey, floors, trade, floor)
+    it => it is :away(floor) and is_compared(survey, brushed, trade, floor)
   )
 }
 
-pub spec fn has_figures(crew: OwnDays, survey: Survey, floors: Span) -> Bool {
-  require floors.end <= survey.logs.size
+pub spec fn has_figures(crew: OwnDays, survey: Survey, brushed: Span) -> Bool {
+  require brushed.end <= survey.logs.size
 
-  crew.working == days_at_work(survey, floors, crew.trade)
-    and crew.away == days_off_site(survey, floors, crew.trade)
-    and crew.floors == floors_finished(survey, floors, crew.trade)
+  crew.working == days_worked_on_finished(survey, brushed, crew.trade)
+    and crew.away == days_off_site(survey, brushed, crew.trade)
+    and crew.finished_count == floors_finished(survey, brushed, crew.trade)
 }
 
 // Both trades have finished some of the floors, and the first has more own days a floor.
-pub spec fn is_slower(survey: Survey, floors: Span, trade: Trade, other: Trade) -> Bool {
+pub spec fn is_slower(survey: Survey, brushed: Span, trade: Trade, other: Trade) -> Bool {
   opaque
 
-  require floors.end <= survey.logs.size
+  require brushed.end <= survey.logs.size
 
-  days = days_at_work(survey, floors, trade) + days_off_site(survey, floors, trade)
-  other_days = days_at_work(survey, floors, other) + days_off_site(survey, floors, other)
+  days = days_worked_on_finished(survey, brushed, trade) + days_off_site(survey, brushed, trade)
+  other_days =
+    days_worked_on_finished(survey, brushed, other) + days_off_site(survey, brushed, other)
   (count, other_count) =
-    (floors_finished(survey, floors, trade), floors_finished(survey, floors, other))
+    (floors_finished(survey, brushed, trade), floors_finished(survey, brushed, other))
   count > 0 and other_count > 0 and days * other_count > other_days * count
 }
 
-fn own_days(survey: Survey, floors: Span, trade: Trade) -> OwnDays {
-  require floors.end <= survey.logs.size
-  claim result.trade == trade and has_figures(result, survey, floors)
+fn count_own_days(survey: Survey, brushed: Span, trade: Trade) -> OwnDays {
+  require brushed.end <= survey.logs.size
+  claim result.trade == trade and has_figures(result, survey, brushed)
 
   // No crew is made to look slow by days when it had nowhere to go, before it came to the site, or
   // when the site was closed.
@@ -88,14 +90,14 @@ fn own_days(survey: Survey, floors: Span, trade: Trade) -> OwnDays {
 
   compared = List.filled_by(
     survey.logs.size,
-    floor => floors.has(floor) and survey.logs[floor].is_finished_by(trade),
+    floor => brushed.has(floor) and survey.logs[floor].is_finished_by(trade),
   )
   days = survey.crew_rows[Int(trade)]
   OwnDays {
     trade,
     working: survey.days_at_work(trade, compared, Span.of_first(survey.day_count)),
     away: days.count(it => it is :away(floor) and compared[floor]),
-    floors: survey.logs[floors.first..floors.end].count(log => log.is_finished_by(trade)),
+    finished_count: survey.logs[brushed.first..brushed.end].count(log => log.is_finished_by(trade)),
   }
 }
 
@@ -104,67 +106,69 @@ pub data Standings { setters: List<OwnDays>, next: List<OwnDays>, left_out: List
 
 pub fn Standings.is_too_early(self) -> Bool { @setters.size + @next.size < 2 }
 
-pub fn Standings.new(survey: Survey, floors: Span) -> Standings {
-  require floors.end <= survey.logs.size
+pub fn Standings.new(survey: Survey, brushed: Span) -> Standings {
+  require brushed.end <= survey.logs.size
   claim never panics
 
   // The pace setters are exactly those with the most own days a floor, unless none has fewer.
   claim every trade: Trade {
     result.setters.any(crew => crew.trade == trade)
-      == ((every other: Trade { not is_slower(survey, floors, other, trade) })
-        and (any other: Trade { is_slower(survey, floors, trade, other) }))
+      == ((every other: Trade { not is_slower(survey, brushed, other, trade) })
+        and (any other: Trade { is_slower(survey, brushed, trade, other) }))
   }
 
   claim every crew in result.setters + result.next {
-    has_figures(crew, survey, floors) and crew.floors > 0
+    has_figures(crew, survey, brushed) and crew.finished_count > 0
   }
 
   // Those that are said to come next didn't set the pace, and no other that didn't is slower.
   claim result.next.is_empty()
-    == (every trade: Trade { floors_finished(survey, floors, trade) == 0 })
+    == (every trade: Trade { floors_finished(survey, brushed, trade) == 0 })
   claim every crew in result.next {
     not result.setters.any(it => it.trade == crew.trade)
       and (every other: Trade {
         result.setters.any(it => it.trade == other)
-          or not is_slower(survey, floors, other, crew.trade)
+          or not is_slower(survey, brushed, other, crew.trade)
       })
   }
 
   claim every trade: Trade {
-    result.left_out.has(trade) == (floors_finished(survey, floors, trade) == 0)
+    result.left_out.has(trade) == (floors_finished(survey, brushed, trade) == 0)
   }
 
   claim result.is_too_early()
-    == (Trade.all.count(trade => floors_finished(survey, floors, trade) > 0) < 2)
+    == (Trade.all.count(trade => floors_finished(survey, brushed, trade) > 0) < 2)
 
-  everyone = Trade.all.map(trade => own_days(survey, floors, trade))
+  everyone = Trade.all.map(trade => count_own_days(survey, brushed, trade))
 
   // These steps say that `everyone` and `compared` have the survey's figures, so that what `rank`
   // claims of them carries over.
   prove every trade: Trade {
-    everyone[Int(trade)].trade == trade and has_figures(everyone[Int(trade)], survey, floors)
+    everyone[Int(trade)].trade == trade and has_figures(everyone[Int(trade)], survey, brushed)
   }
 
   prove every trade: Trade {
     every other: Trade {
-      is_slower(survey, floors, trade, other)
-        == (everyone[Int(trade)].floors > 0
-          and everyone[Int(other)].floors > 0
+      is_slower(survey, brushed, trade, other)
+        == (everyone[Int(trade)].finished_count > 0
+          and everyone[Int(other)].finished_count > 0
           and outlasts(everyone[Int(trade)], everyone[Int(other)]))
     }
   }
 
-  compared = everyone.filter(crew => crew.floors > 0)
-  left_out = Trade.all.filter(trade => everyone[Int(trade)].floors == 0)
+  compared = everyone.filter(crew => crew.finished_count > 0)
+  left_out = Trade.all.filter(trade => everyone[Int(trade)].finished_count == 0)
   prove every crew in compared {
-    crew == everyone[Int(crew.trade)] and has_figures(crew, survey, floors) and crew.floors > 0
+    crew == everyone[Int(crew.trade)]
+      and has_figures(crew, survey, brushed)
+      and crew.finished_count > 0
   }
 
   prove every trade: Trade {
-    compared.has(everyone[Int(trade)]) == (floors_finished(survey, floors, trade) > 0)
+    compared.has(everyone[Int(trade)]) == (floors_finished(survey, brushed, trade) > 0)
   }
 
-  prove compared.size == Trade.all.count(trade => floors_finished(survey, floors, trade) > 0)
+  prove compared.size == Trade.all.count(trade => floors_finished(survey, brushed, trade) > 0)
 
   (setters, next) = rank(compared)
   prove every trade: Trade {
@@ -176,7 +180,7 @@ pub fn Standings.new(survey: Survey, floors: Span) -> Standings {
 
 // The slowest, unless all tie, and then the slowest of the rest.
 fn rank(among: [OwnDays]) -> (List<OwnDays>, List<OwnDays>) {
-  proved require every crew in among { crew.floors > 0 }
+  proved require every crew in among { crew.finished_count > 0 }
   claim every crew in result.0 + result.1 { among.has(crew) }
   claim every crew in among {
     result.0.has(crew)
@@ -198,7 +202,7 @@ fn rank(among: [OwnDays]) -> (List<OwnDays>, List<OwnDays>) {
 }
 
 fn slowest(among: [OwnDays]) -> List<OwnDays> {
-  proved require every crew in among { crew.floors > 0 }
+  proved require every crew in among { crew.finished_count > 0 }
   claim every crew in result { among.has(crew) }
   claim every crew in among {
     result.has(crew) == (every other in among { not outlasts(other, crew) })
@@ -236,6 +240,6 @@ spec fn is_ordered(slow: OwnDays, quick: OwnDays, third: OwnDays) -> Bool {
 }
 
 proof fn paces_are_ordered(slow: OwnDays, quick: OwnDays, third: OwnDays) {
-  require slow.floors > 0 and quick.floors > 0 and third.floors > 0
+  require slow.finished_count > 0 and quick.finished_count > 0 and third.finished_count > 0
   claim is_ordered(slow, quick, third)
 }

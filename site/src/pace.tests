@@ -4,9 +4,9 @@ import ./progress
 import ./sites
 import ./sketches { floor_log }
 
-fn standings_for(plan: Plan, floors: Span) -> Standings {
+fn standings_for(plan: Plan, brushed: Span) -> Standings {
   logs = plan.records()
-  Standings(progress.survey_to_latest_record(logs), floors)
+  Standings(progress.survey_to_latest_record(logs), brushed)
 }
 
 // The electricians leave the second floor for five days, and the plasterers are stuck behind them
@@ -15,8 +15,8 @@ fn standings_for(plan: Plan, floors: Span) -> Standings {
 test "days off site are a crew's own, and days blocked aren't" {
   tower = Survey([floor_log("C....WP.....S"), floor_log(".C....W.....WP")], 14)
   found = Standings(tower, Span.of_first(2))
-  expect found.setters == [OwnDays { trade: :wiring, working: 3, away: 5, floors: 2 }]
-  expect found.next.map(crew => (crew.trade, crew.total(), crew.floors))
+  expect found.setters == [OwnDays { trade: :wiring, working: 3, away: 5, finished_count: 2 }]
+  expect found.next.map(crew => (crew.trade, crew.total(), crew.finished_count))
     == [(:concrete, 2, 2), (:plaster, 2, 2), (:screed, 1, 1)]
 }
 
@@ -35,17 +35,17 @@ test "with no records, it's too early to say" {
   expect found.setters.is_empty() and found.is_too_early()
 }
 
-fn standings_so_far(sketches: [Str], floors: Span) -> Standings {
+fn standings_so_far(sketches: [Str], brushed: Span) -> Standings {
   logs = sketches.map(floor_log)
-  Standings(progress.survey_to_latest_record(logs), floors)
+  Standings(progress.survey_to_latest_record(logs), brushed)
 }
 
 // The concreters have far more own days, and the electricians' days on floor 2 don't count yet.
 test "the trade that has climbed furthest doesn't set the pace for that" {
   tower = ["CC....WWW", "..CC.....wwwww", "....CC", "......c"]
   found = standings_so_far(tower, Span.of_first(4))
-  expect found.setters == [OwnDays { trade: :wiring, working: 3, away: 0, floors: 1 }]
-  expect found.next == [OwnDays { trade: :concrete, working: 6, away: 0, floors: 3 }]
+  expect found.setters == [OwnDays { trade: :wiring, working: 3, away: 0, finished_count: 1 }]
+  expect found.next == [OwnDays { trade: :concrete, working: 6, away: 0, finished_count: 3 }]
   expect found.left_out == [:plaster, :screed, :paint, :joinery] and not found.is_too_early()
 
   upstairs = standings_so_far(tower, Span.between(1, 3))
@@ -60,8 +60,8 @@ test "trades that have finished different numbers of floors can tie" {
 // Both are 1.1 to one decimal.
 test "paces are compared exactly" {
   (concrete, wiring) = (
-    OwnDays { trade: :concrete, working: 10, away: 0, floors: 9 },
-    OwnDays { trade: :wiring, working: 8, away: 1, floors: 8 },
+    OwnDays { trade: :concrete, working: 10, away: 0, finished_count: 9 },
+    OwnDays { trade: :wiring, working: 8, away: 1, finished_count: 8 },
   )
   expect slowest([concrete, wiring]) == [wiring]
 }
@@ -83,8 +83,8 @@ test "any floors of any replay agree with a second way of counting" (
   ends: [u8; 2],
 ) {
   plan = Plan { ..sites.numbered(site).plan, crews }
-  floors = Span.between(Int(ends[0]) % plan.floor_count, Int(ends[1]) % plan.floor_count)
-  expect standings_for(plan, floors).setters
+  brushed = Span.between(Int(ends[0]) % plan.floor_count, Int(ends[1]) % plan.floor_count)
+  expect standings_for(plan, brushed).setters
       .map(crew => (crew.trade, Int(crew.working), Int(crew.away)))
-    == model.pace_setters(plan.records(), floors)
+    == model.pace_setters(plan.records(), brushed)
 }

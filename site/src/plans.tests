@@ -63,7 +63,7 @@ test "made-up records could have happened" (
 test "with no mishaps, one beat wastes nothing" (crews: [CrewPlan; 6]) {
   logs = Plan { floor_count: 3, crews }.on_one_beat().records()
   for day in 0..progress.days_to_latest_record(logs) {
-    expect logs.all(log => log.status(day).blamed() is none)
+    expect logs.all(log => log.status_if_site_open(day).blamed() is none)
   }
 }
 
@@ -81,7 +81,10 @@ test "every mishap shows in the records, whatever the crews' paces and luck" (
   }
 
   for (trade, floor, days) in shortages {
-    statuses = List.filled_by(progress.days_to_latest_record(logs), day => logs[floor].status(day))
+    statuses = List.filled_by(
+      progress.days_to_latest_record(logs),
+      day => logs[floor].status_if_site_open(day),
+    )
     expect statuses.count(status => status == :unfinished(trade)) >= days
   }
 }

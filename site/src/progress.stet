@@ -40,7 +40,11 @@ pub fn survey_so_far(logs: [FloorLog], chart_days: Size, closed: Set<Day> = Set(
   // The closed days have no say in where the count ends.
   spec end = days_to_latest_record(logs)
   claim result.day_count
-    == (if every log in logs { log.status(end) == :done } { max(chart_days, end) } else { end })
+    == (if every log in logs { log.status_if_site_open(end) == :done } {
+      max(chart_days, end)
+    } else {
+      end
+    })
 
   // A closed day counts just if the records have reached it.
   claim every day: Day {
@@ -62,13 +66,13 @@ pub fn survey_so_far(logs: [FloorLog], chart_days: Size, closed: Set<Day> = Set(
   }
 
   recorded_days = days_to_latest_record(logs)
-  is_over = logs.all(log => log.status(recorded_days) == :done)
+  is_over = logs.all(log => log.status_if_site_open(recorded_days) == :done)
 
   // If the floors are all done by then, no crew has anything left to do on any later day.
   prove every day: Day {
     if is_over and day >= recorded_days {
       every trade: Trade {
-        crews.crew_status(logs, trade, day) is (:finished | :not_started)
+        crews.crew_status_if_site_open(logs, trade, day) is (:finished | :not_started)
       }
     }
   }

@@ -37,7 +37,7 @@ pub fn Survey.new(logs: [FloorLog], day_count: Size, closed: Set<Day> = Set()) -
   Survey { logs, closed, day_count, rows, crew_rows }
 }
 
-pub fn Survey.status(self, floor: Floor, day: Day) -> Status {
+pub fn Survey.floor_status(self, floor: Floor, day: Day) -> Status {
   claim result == closures.floor_status(@logs[floor], @closed, day)
 
   @rows[floor][day]

@@ -24,7 +24,7 @@ test "each day of each floor is in exactly one spell" (
     for day in 0..20 {
       covering =
         spells.filter(it => it.floor == floor and it.first_day <= day < it.first_day + it.days)
-      expect covering.map(spell => spell.status) == [log.status(day)]
+      expect covering.map(spell => spell.status) == [log.status_if_site_open(day)]
     }
   }
 }

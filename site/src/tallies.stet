@@ -48,12 +48,12 @@ pub fn floor_tally(survey: Survey, region: Region) -> FloorTally {
 
   // So closing the site neither adds to the waste nor hides any.
   claim result.wasted() == region.places().count(place => {
-    survey.logs[place.floor].status(place.day).blamed() is not none
+    survey.logs[place.floor].status_if_site_open(place.day).blamed() is not none
   })
 
   // No day is left out or counted twice.
   claim result.total() == region.places().count(place => {
-    survey.logs[place.floor].status(place.day) is not (:unbuilt | :done)
+    survey.logs[place.floor].status_if_site_open(place.day) is not (:unbuilt | :done)
   })
 
   // Drying never adds to the waste.
@@ -62,11 +62,11 @@ pub fn floor_tally(survey: Survey, region: Region) -> FloorTally {
 
   places = region.places()
   tally = FloorTally {
-    working: places.count(it => survey.status(it.floor, it.day) is :working(_)),
-    drying: places.count(it => survey.status(it.floor, it.day) is :drying(_)),
-    unfinished: places.count(it => survey.status(it.floor, it.day) is :unfinished(_)),
-    ready: places.count(it => survey.status(it.floor, it.day) is :ready(_)),
-    closed: places.count(it => survey.status(it.floor, it.day) == :closed),
+    working: places.count(it => survey.floor_status(it.floor, it.day) is :working(_)),
+    drying: places.count(it => survey.floor_status(it.floor, it.day) is :drying(_)),
+    unfinished: places.count(it => survey.floor_status(it.floor, it.day) is :unfinished(_)),
+    ready: places.count(it => survey.floor_status(it.floor, it.day) is :ready(_)),
+    closed: places.count(it => survey.floor_status(it.floor, it.day) == :closed),
   }
 
   // The proof is quicker if the five counts are settled before their sums.
@@ -80,7 +80,7 @@ proof fn waste_is_of_three_kinds(survey: Survey, places: [Place]) {
   claim places.count(it => status_at(survey, it).blamed() is not none)
     == places.count(it => status_at(survey, it) is :unfinished(_))
       + places.count(it => status_at(survey, it) is :ready(_))
-  claim places.count(it => survey.logs[it.floor].status(it.day).blamed() is not none)
+  claim places.count(it => survey.logs[it.floor].status_if_site_open(it.day).blamed() is not none)
     == places.count(it => status_at(survey, it).blamed() is not none)
       + places.count(it => status_at(survey, it) == :closed)
 
@@ -97,7 +97,7 @@ pub fn floor_days_blamed(survey: Survey, region: Region, trade: Trade) -> Int {
       and not survey.closed.has(place.day)
   })
 
-  region.places().count(it => survey.status(it.floor, it.day).blamed() == trade)
+  region.places().count(it => survey.floor_status(it.floor, it.day).blamed() == trade)
 }
 
 pub spec fn days_put_down_to(survey: Survey, places: [Place], trade: Trade) -> Int {

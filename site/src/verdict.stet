@@ -40,7 +40,7 @@ view WhoHeldOthersBack() {
     <h2 data-trade={if @waited_for.size == 1 { @waited_for[0].trade.name }}>
       {words.holdup_verdict(@waited_for)}
     </h2>
-    for holdup in @waited_for key holdup.trade { <p>{words.evidence(holdup)}</p> }
+    for holdup in @waited_for key holdup.trade { <p>{words.holdup_evidence(holdup)}</p> }
     if brush.found.floors.total() == 0 {
       <p>"None of these floors was under way in these weeks."</p>
     } else if @waited_for.is_empty() and brush.found.floors.closed > 0 {
@@ -68,14 +68,14 @@ view HoldupBar(holdup: Holdup, longest: Int) {
   <button
     class="plain holdup"
     data-trade={holdup.trade.name}
-    data-tip="{words.evidence(holdup)} Click to pick them out on the chart."
+    data-tip="{words.holdup_evidence(holdup)} Click to pick them out on the chart."
     aria-pressed={spotlight.trade == holdup.trade}
     on.click={spotlight.toggle(holdup.trade)}
   >
     <span class="trade-name">{holdup.trade.label}</span>
     <span class="bar">
-      <span class="floor-days" style.width="{words.share(holdup.floor_days, longest)}%"></span>
-      <span data-cause="blocked" style.width="{words.share(holdup.crew_days, longest)}%"></span>
+      <span class="floor-days" style.width="{words.bar_width(holdup.floor_days, longest)}%"></span>
+      <span data-cause="blocked" style.width="{words.bar_width(holdup.crew_days, longest)}%"></span>
     </span>
     <span class="number">" {holdup.floor_days}" <small>" + {holdup.crew_days}"</small></span>
   </button>
@@ -88,7 +88,7 @@ view Causes(tally: FloorTally) {
       for cause in job.shown_causes {
         <span
           data-cause={cause.name}
-          style.width="{words.share(cause.days_in(tally), tally.total())}%"
+          style.width="{words.bar_width(cause.days_in(tally), tally.total())}%"
         ></span>
       }
     </div>

@@ -15,7 +15,7 @@ pub fn percent(part: Int, whole: Int) -> Text {
 }
 
 // The width of a bar, as a percentage of the longest that it could be.
-pub fn share(part: Int, whole: Int) -> F64 {
+pub fn bar_width(part: Int, whole: Int) -> F64 {
   if whole == 0 { 0.0 } else { 100.0 * F64(part) / F64(whole) }
 }
 
@@ -61,17 +61,20 @@ pub fn pace_evidence(standings: Standings) -> Text {
   }
 
   spent = if setters.size > 1 and setters.all(crew => crew.away == setters[0].away) {
-    "Each spent {own_days(setters[0])}."
+    "Each spent {at_work_and_off_site(setters[0])}."
   } else {
-    setters.map(crew => "The {crew.trade.crew} spent {own_days(crew)}.").join(" ")
+    setters.map(crew => "The {crew.trade.crew} spent {at_work_and_off_site(crew)}.").join(" ")
   }
 
   names = trade_names(next.map(crew => crew.trade))
-  if next.size == 1 { return "{spent} {names} is next, with {own_days(next[0])}." }
+  if next.size == 1 {
+    return "{spent} {names} is next, with {at_work_and_off_site(next[0])}."
+  }
+
   "{spent} {names} are next, with {days(next[0].total())} each."
 }
 
-fn own_days(crew: OwnDays) -> Text {
+fn at_work_and_off_site(crew: OwnDays) -> Text {
   "{days(crew.working)} at work and {if crew.away == 0 { "none" } else { "{crew.away}" }} off site"
 }
 
@@ -97,7 +100,7 @@ pub fn pace_evidence_so_far(standings: Standings) -> Text {
 
 // It's rounded to the nearest tenth.
 fn days_a_floor(crew: OwnDays) -> Text {
-  tenths = (20 * crew.total() + crew.floors) / (2 * crew.floors)
+  tenths = (20 * crew.total() + crew.finished_count) / (2 * crew.finished_count)
   "{tenths / 10}.{tenths % 10}"
 }
 
@@ -110,7 +113,7 @@ pub fn holdup_verdict(waited_for: [Holdup]) -> Text {
   "Most days were lost waiting for {trade_names(waited_for.map(holdup => holdup.trade))}"
 }
 
-pub fn evidence(holdup: Holdup) -> Text {
+pub fn holdup_evidence(holdup: Holdup) -> Text {
   crew = holdup.trade.crew
   waited = "Floors stood empty for {floor_days(holdup.floor_days)} waiting for the {crew}"
   lost = crew_days(holdup.crew_days)
@@ -121,7 +124,7 @@ pub fn evidence(holdup: Holdup) -> Text {
 }
 
 pub fn floor_story(survey: Survey, place: Place) -> Text {
-  match survey.status(place.floor, place.day) {
+  match survey.floor_status(place.floor, place.day) {
     :unbuilt => "It wasn't built yet."
     :working(trade) => "The {trade.crew} were at work."
     :drying(trade) => "The {trade.name} was drying, which isn't waste."

@@ -6,24 +6,26 @@ const screed = Holdup { trade: :screed, floor_days: 0, crew_days: 1 }
 
 expect holdup_verdict([]) == "Nobody held anyone up"
 expect holdup_verdict([screed, paint]) == "Most days were lost waiting for Screed and Paint"
-expect evidence(paint) == "Floors stood empty for 1 floor-day waiting for the painters."
-expect evidence(screed) == "The trades behind the screeders lost 1 crew-day."
-expect evidence(Holdup { ..paint, floor_days: 0 }) == "No day was lost waiting for the painters."
+expect holdup_evidence(paint) == "Floors stood empty for 1 floor-day waiting for the painters."
+expect holdup_evidence(screed) == "The trades behind the screeders lost 1 crew-day."
+
+expect holdup_evidence(Holdup { ..paint, floor_days: 0 })
+  == "No day was lost waiting for the painters."
 
 test "pace setters whose days were spent differently each get their own figures" {
   setters = [
-    OwnDays { trade: :wiring, working: 1, away: 3, floors: 1 },
-    OwnDays { trade: :paint, working: 4, away: 0, floors: 1 },
+    OwnDays { trade: :wiring, working: 1, away: 3, finished_count: 1 },
+    OwnDays { trade: :paint, working: 4, away: 0, finished_count: 1 },
   ]
   expect pace_evidence(Standings {
     setters,
-    next: [OwnDays { trade: :screed, working: 2, away: 1, floors: 1 }],
+    next: [OwnDays { trade: :screed, working: 2, away: 1, finished_count: 1 }],
   })
     == "The electricians spent 1 day at work and 3 off site. The painters spent 4 days at work and none off site. Screed is next, with 2 days at work and 1 off site."
 }
 
-fn took(trade: Trade, days: Size, floors: Size) -> OwnDays {
-  OwnDays { trade, working: days - 1, away: 1, floors }
+fn took(trade: Trade, days: Size, finished_count: Size) -> OwnDays {
+  OwnDays { trade, working: days - 1, away: 1, finished_count }
 }
 
 test "paces are given to the nearest tenth while a job is under way" {
