@@ -123,6 +123,9 @@ pub spec fn answers_for(
 pub fn crew_status_if_site_open(logs: [FloorLog], trade: Trade, day: Day) -> CrewStatus {
   claim result != :closed
 
+  // Each of the other cases is defined in turn: when it's the answer, and what it names.
+  claim (result == :not_started) == not has_started(logs, trade, day)
+
   // A crew that was on several floors has its day on the lowest.
   claim (result is :working(_)) == is_at_work(logs, trade, day)
   claim if result is :working(floor) {
@@ -131,20 +134,27 @@ pub fn crew_status_if_site_open(logs: [FloorLog], trade: Trade, day: Day) -> Cre
       and not is_at_work(logs[..floor], trade, day)
   }
 
-  claim (result == :not_started) == not has_started(logs, trade, day)
-  claim (result == :finished)
-    == (logs.size > 0
-      and not is_at_work(logs, trade, day)
-      and (every log in logs { floors.has_finished(log, trade, day) }))
-
-  // Every idle day is counted: as away if a floor was open, and otherwise as a wait.
+  // A crew is only called away when it had a floor to go to, and the lowest of those is named.
   claim (result is :away(_)) == (is_idle(logs, trade, day) and not is_waiting(logs, trade, day))
-  claim (result is (:blocked(_, _) | :waiting_to_dry(_))) == is_waiting(logs, trade, day)
+  claim if result is :away(floor) {
+    floor < logs.size
+      and floors.prerequisites_met(logs[floor], trade, day)
+      and not floors.must_dry(logs[floor], day)
+      and not floors.has_finished(logs[floor], trade, day)
+      and (every lower in 0..floor { not floors.is_open_to(logs[lower], trade, day) })
+  }
 
-  // A crew that's waiting is blocked, unless its floor is drying.
+  // A crew that's waiting is blocked, unless its floor is drying. The blame starts at the trade
+  // whose floor it is, and only passes over crews that really waited.
   claim every floor: Floor {
     (result is :blocked(at, _) and at == floor)
       == (waits_for(logs, floor, trade, day) and not floors.must_dry(logs[floor], day))
+  }
+
+  claim if result is :blocked(floor, blamed) {
+    any holder: Trade {
+      floors.is_open_to(logs[floor], holder, day) and answers_for(logs, floor, holder, day, blamed)
+    }
   }
 
   claim every floor: Floor {
@@ -152,50 +162,19 @@ pub fn crew_status_if_site_open(logs: [FloorLog], trade: Trade, day: Day) -> Cre
       == (waits_for(logs, floor, trade, day) and floors.must_dry(logs[floor], day))
   }
 
-  // Only a trade that's ahead of this one, and was free to work, is blamed for blocking it.
+  claim (result == :finished)
+    == (logs.size > 0
+      and not is_at_work(logs, trade, day)
+      and (every log in logs { floors.has_finished(log, trade, day) }))
+
+  // The claims above define the answer. This one follows from them, and states two of SPEC.md's
+  // rules: only a trade that's ahead of this one, and was free to work on a dry floor, is blamed
+  // for blocking it.
   claim if result is :blocked(floor, holder) {
     floor < logs.size
       and Int(holder) < Int(trade)
       and floors.prerequisites_met(logs[floor], holder, day)
       and not floors.must_dry(logs[floor], day)
-  }
-
-  // The blame starts at the trade whose floor it is, and only passes over crews that really waited.
-  claim if result is :blocked(floor, blamed) {
-    any holder: Trade {
-      floors.is_open_to(logs[floor], holder, day) and answers_for(logs, floor, holder, day, blamed)
-    }
-  }
-
-  // Nobody is charged for another crew's floor if that crew would still have had it without its
-  // wait.
-  claim if result is :blocked(floor, blamed) {
-    every visit in logs[floor].visits {
-      if visit.day >= day
-          and visit.trade != blamed
-          and floors.is_open_to(logs[floor], visit.trade, day) {
-        has_excuse(logs, floor, visit.trade, visit.day - day + 1)
-      }
-    }
-  }
-
-  // A crew that hasn't finished its floor can't pass the blame for it to anyone.
-  claim if result is :blocked(floor, blamed) {
-    every holder: Trade {
-      if floors.is_open_to(logs[floor], holder, day)
-          and not floors.is_marked_done(logs[floor], holder) {
-        blamed == holder
-      }
-    }
-  }
-
-  // A crew is only called away when it had a floor to go to, and the lowest of those is named.
-  claim if result is :away(floor) {
-    floor < logs.size
-      and floors.prerequisites_met(logs[floor], trade, day)
-      and not floors.must_dry(logs[floor], day)
-      and not floors.has_finished(logs[floor], trade, day)
-      and (every lower in 0..floor { not floors.is_open_to(logs[lower], trade, day) })
   }
 
   if logs.find_where(log => log.has_visit(trade, day)) is some(floor) { return :working(floor) }
@@ -209,6 +188,39 @@ pub fn crew_status_if_site_open(logs: [FloorLog], trade: Trade, day: Day) -> Cre
     :open_to(holder) => :blocked(next, source_of_delay(logs, next, holder, day))
     :drying(_) => :waiting_to_dry(next)
     :done => panic("a floor that a trade hasn't finished can't be done")
+  }
+}
+
+// The next four lemmas add nothing to that definition. Each rules out a harm in plainer terms.
+
+// No day on which a crew had nowhere to go is left uncounted, and no other day counts as a wait.
+pub proof fn every_wait_is_counted(logs: [FloorLog], trade: Trade, day: Day) {
+  claim (crew_status_if_site_open(logs, trade, day) is (:blocked(_, _) | :waiting_to_dry(_)))
+    == is_waiting(logs, trade, day)
+}
+
+// Nobody is charged for another crew's floor if that crew would still have had it without its wait.
+pub proof fn blame_only_passes_over_a_wait(logs: [FloorLog], trade: Trade, day: Day) {
+  claim if crew_status_if_site_open(logs, trade, day) is :blocked(floor, blamed) {
+    every visit in logs[floor].visits {
+      if visit.day >= day
+          and visit.trade != blamed
+          and floors.is_open_to(logs[floor], visit.trade, day) {
+        has_excuse(logs, floor, visit.trade, visit.day - day + 1)
+      }
+    }
+  }
+}
+
+// A crew that hasn't finished its floor can't pass the blame for it to anyone.
+pub proof fn unfinished_work_has_no_excuse(logs: [FloorLog], trade: Trade, day: Day) {
+  claim if crew_status_if_site_open(logs, trade, day) is :blocked(floor, blamed) {
+    every holder: Trade {
+      if floors.is_open_to(logs[floor], holder, day)
+          and not floors.is_marked_done(logs[floor], holder) {
+        blamed == holder
+      }
+    }
   }
 }
 

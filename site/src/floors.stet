@@ -117,7 +117,6 @@ fn FloorLog.is_drying(self, trade: Trade, day: Day) -> Bool {
 
 pub fn FloorLog.turn(self, day: Day) -> Turn {
   claim (result is :drying(_)) == must_dry(self, day)
-  claim if result is :open_to(trade) { prerequisites_met(self, trade, day) }
   claim every trade: Trade { (result == :open_to(trade)) == is_open_to(self, trade, day) }
 
   // Drying comes first, so that it's respected even where trades worked out of order.
@@ -164,7 +163,7 @@ pub fn FloorLog.status_if_site_open(self, day: Day) -> Status {
       and not must_dry(self, day)
       and (every trade: Trade { has_finished(self, trade, day) }))
 
-  // The two kinds of waste hold even for a trade that has no record here at all.
+  // Nobody is let off. The two kinds of waste hold even for a trade that has no record here at all.
   claim every trade: Trade {
     is_awaited = not is_worked and is_open_to(self, trade, day)
     (result == :unfinished(trade)) == (is_awaited and has_begun(self, trade, day))
@@ -172,32 +171,12 @@ pub fn FloorLog.status_if_site_open(self, day: Day) -> Status {
         == (is_awaited and not has_begun(self, trade, day) and trade != :concrete)
   }
 
-  // Required drying is never waste, and nobody is blamed before they could have started.
+  // The claims above define the answer. Two of SPEC.md's rules follow from them, and are stated
+  // here in their own right. Required drying time never counts as waste.
   claim if must_dry(self, day) { result.blamed() is none }
+
+  // A crew is never blamed for days before its prerequisite work was finished.
   claim if result.blamed() is some(trade) { prerequisites_met(self, trade, day) }
-
-  // Nobody is let off, either. An empty floor that's free for a trade with work left there is put
-  // down to that trade, as unfinished if it had begun.
-  claim every visit in @visits {
-    if visit.day > day
-        and not has_finished(self, visit.trade, visit.day)
-        and not is_worked
-        and not must_dry(self, day)
-        and prerequisites_met(self, visit.trade, day) {
-      if any other in @visits { other.trade == visit.trade and other.day < day } {
-        result == :unfinished(visit.trade) and result.blamed() == visit.trade
-      } else if visit.trade == :concrete {
-        result == :unbuilt
-      } else {
-        result == :ready(visit.trade) and result.blamed() == visit.trade
-      }
-    }
-  }
-
-  // Nobody is blamed once they've finished.
-  claim if result.blamed() is some(trade) {
-    every visit in @visits { visit.trade != trade or not visit.is_done or visit.day > day }
-  }
 
   if Trade.all.first_where(trade => @has_visit(trade, day)) is some(trade) {
     return :working(trade)

@@ -12,7 +12,8 @@ pub type Survey {
   pub readonly rows: List<List<Status>>,
   pub readonly crew_rows: List<List<CrewStatus>>,
 }
-  // Each day on each floor has exactly one status, which is the one that its records give.
+  // As SPEC.md asks, each day on each floor has exactly one status. It's the one that its records
+  // give.
   claim @rows.size == @logs.size
   claim every floor, row in @rows {
     row.size == @day_count
