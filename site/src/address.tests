@@ -1,6 +1,6 @@
 import random
 import test_tabs { BrowserTab, css, open_tab, wait }
-import ./sketches { elm_wharf }
+import ./site_texts { elm_wharf }
 import ./steps { brushed, cause_counts, open_linden_court, open_records }
 
 with test_tabs

@@ -2,14 +2,12 @@ import ./findings { Findings }
 import ./pace { Standings }
 import ./progress { survey_so_far }
 import ./regions { Span }
-import ./sketches { floor_log }
+import ./sketches { finished_floor, floor_log, wiring_left_upstairs }
 import ./survey { Survey }
 import ./tallies { FloorTally }
 
-const finished = "C....WP...S.....T.J"
-
 test "an unfinished or ready floor is closed, and an unbuilt or done one stays so" {
-  logs = [finished, "C....w", "C", ""].map(floor_log)
+  logs = [finished_floor, "C....w", "C", ""].map(floor_log)
   expect logs.map(log => floor_status(log, Set.of([19]), 19)) == [:done, :closed, :closed, :unbuilt]
 }
 
@@ -20,11 +18,9 @@ test "a floor goes on drying through closed days, which adds nothing to the wast
     == FloorTally { working: 2, drying: 4, unfinished: 0, ready: 1, closed: 1 }
 }
 
-// The electricians leave the second floor for days 7 to 11, with the plasterers stuck behind them
-// until day 12. Had the site been open, they'd answer for 5 floor-days and 7 crew-days.
+// Had the site been open, the electricians would answer for 5 floor-days and 7 crew-days.
 test "closed days are wasted, and are in no trade's days, crew's days or pace" {
-  logs = ["C....WP.....S", ".C....W.....WP"].map(floor_log)
-  tower = Survey(logs, 14, closed: Set.of([9, 10]))
+  tower = Survey(wiring_left_upstairs(), 14, closed: Set.of([9, 10]))
   found = Findings(tower, tallies.whole(tower))
   expect found.floors == FloorTally { working: 8, drying: 12, unfinished: 3, ready: 1, closed: 3 }
   expect found.floors.wasted() == 7 and found.floors.empty() == 19
@@ -35,6 +31,6 @@ test "closed days are wasted, and are in no trade's days, crew's days or pace" {
 }
 
 test "a closed day after the latest record isn't counted, even where a finished tower stands" {
-  logs = [floor_log(each("C......W", finished))]
+  logs = [floor_log(each("C......W", finished_floor))]
   expect survey_so_far(logs, 25, closed: Set.of([19, 24, 900])) == survey_so_far(logs, 25)
 }

@@ -3,13 +3,9 @@ import ./plans
 import ./progress
 import ./regions { Span }
 import ./sites
-import ./sketches { floor_log }
+import ./sketches { wiring_left_upstairs }
 
-// The electricians leave the second floor for days 7 to 11, and the plasterers are stuck behind
-// them from day 7 to day 12. That keeps the screeders off it on day 13.
-fn sample() -> Survey {
-  Survey([floor_log("C....WP.....S"), floor_log(".C....W.....WP")], 14)
-}
+fn sample() -> Survey { Survey(wiring_left_upstairs(), 14) }
 
 fn findings_for(floors: Span, days: Span) -> Findings {
   Findings(sample(), Region { floors, days })

@@ -1,7 +1,7 @@
 // What the page shows of the foreman's own records. Quay Lane's and Dock Street's figures were
 // worked out by hand.
 import test_tabs { BrowserTab, css, open_tab, wait }
-import ./sketches { dock_street, elm_wharf, quay_lane, twin_yard }
+import ./site_texts { dock_street, elm_wharf, quay_lane, twin_yard }
 import ./steps { cause_counts, open_records, saved_text, submit_records }
 import ./trades { Trade }
 

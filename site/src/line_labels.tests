@@ -2,7 +2,7 @@ import random
 import test_tabs { BrowserTab, css, open_tab }
 import ./links
 import ./plans { CrewPlan }
-import ./sketches { quay_lane }
+import ./site_texts { quay_lane }
 import ./steps { open_records }
 import ./trades { Trade }
 

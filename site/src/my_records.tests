@@ -3,8 +3,8 @@ import json
 import random
 import test_tabs { BrowserTab, css, open_tab, wait }
 import ./calendar
-import ./sketches { dock_street, elm_wharf, twin_yard }
-import ./steps { cause_counts, open_records, saved_text, submit_records }
+import ./site_texts { dock_street, elm_wharf, twin_yard }
+import ./steps { cause_counts, offer_file, open_records, saved_text, submit_records }
 
 with test_tabs
 
@@ -131,15 +131,6 @@ test "records that the browser had no room for are still the ones that are edite
   expect not is_asking(tab) and stored_text(tab) == one_more
 }
 
-fn offer_file(tab: BrowserTab, text: Str, is_dropped: Bool = false) {
-  tab.add_file("site.csv", "text/csv", text.bytes)
-  if is_dropped {
-    tab.drop_files(css(".drop-zone"), ["site.csv"])
-  } else {
-    tab.type(css("input[type=file]"), "site.csv")
-  }
-}
-
 test "a chosen or dropped file asks before it replaces the kept records, and names their site" {
   set_time_limit(120s)
   (is_dropped, agrees) = (each(false, true), each(false, true))
@@ -199,7 +190,7 @@ test "the question fits a phone, Escape only declines it, and the file can be ch
   expect not tab.overflows_horizontally(css("dialog"))
   tab.press("escape")
   expect not is_asking(tab) and steps.brushed(tab) == "floors 2–4, weeks 1–5"
-  tab.type(css("input[type=file]"), "site.csv")
+  steps.choose_file(tab, "site.csv")
   expect is_asking(tab)
 }
 

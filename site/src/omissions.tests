@@ -2,7 +2,7 @@
 import random
 import test_tabs { BrowserTab, css, open_tab }
 import ./calendar
-import ./sketches { dock_street }
+import ./site_texts { dock_street }
 import ./steps { open_records, saved_text, submit_records }
 
 with test_tabs

@@ -2,18 +2,16 @@ import ./model
 import ./plans { CrewPlan, Plan }
 import ./progress
 import ./sites
-import ./sketches { floor_log }
+import ./sketches { floor_log, wiring_left_upstairs }
 
 fn standings_for(plan: Plan, brushed: Span) -> Standings {
   logs = plan.records()
   Standings(progress.survey_to_latest_record(logs), brushed)
 }
 
-// The electricians leave the second floor for five days, and the plasterers are stuck behind them
-// for six. The plasterers' eight days on site are as many as the electricians', but two are their
-// own.
+// The plasterers' eight days on site are as many as the electricians', but only two are their own.
 test "days off site are a crew's own, and days blocked aren't" {
-  tower = Survey([floor_log("C....WP.....S"), floor_log(".C....W.....WP")], 14)
+  tower = Survey(wiring_left_upstairs(), 14)
   found = Standings(tower, Span.of_first(2))
   expect found.setters == [OwnDays { trade: :wiring, working: 3, away: 5, finished_count: 2 }]
   expect found.next.map(crew => (crew.trade, crew.total(), crew.finished_count))

@@ -1,9 +1,10 @@
 import ./plans { CrewPlan, Plan }
 import ./findings { Findings }
 import ./progress
+import ./site_texts { dock_street, quay_lane }
 import ./sites { Site }
 import ./tallies
-import ./sketches { dock_street, floor_log, quay_lane }
+import ./sketches { floor_log }
 
 fn refusal_of(text: Str) -> Refusal? {
   _ = read(text) catch refusal { return refusal }

@@ -1,7 +1,7 @@
 import test_tabs { BrowserTab, css, open_tab, wait }
 import ./calendar
-import ./sketches { dock_street, elm_wharf, quay_lane }
-import ./steps { brushed, cause_counts, open_records, submit_records }
+import ./site_texts { dock_street, elm_wharf, quay_lane }
+import ./steps { brushed, cause_counts, offer_file, open_records, submit_records }
 import ./trades { Trade }
 
 with test_tabs
@@ -142,14 +142,12 @@ test "the text comes back as it was written, and can be corrected or left alone"
 test "a file is opened at once, or left in the field to be corrected" {
   tab = open_tab("/?site=mine")
   tab.add_file("photo.jpg", "image/jpeg", [0xff, 0xd8, 0xff])
-  tab.add_file("bad.csv", "text/csv", "Quay Lane,41".bytes)
-  tab.add_file("good.csv", "text/csv", "\u{feff}{quay_lane.replace("\n", ",\r\n")}".bytes)
-  tab.type(css("input[type=file]"), "photo.jpg")
+  steps.choose_file(tab, "photo.jpg")
   expect tab.has_text(css("form [role=alert]"), "couldn't be read as text")
-  tab.drop_files(css(".drop-zone"), ["bad.csv"])
+  offer_file(tab, "Quay Lane,41", is_dropped: true)
   expect tab.has_text(css("form [role=alert]"), "Line 1 should give the tower from 1 to 40 floors")
   expect tab.value("Records") == "Quay Lane,41"
-  tab.type(css("input[type=file]"), "good.csv")
+  offer_file(tab, "\u{feff}{quay_lane.replace("\n", ",\r\n")}")
   expect is_quay_lane_open(tab) and steps.saved_text(tab) == "{quay_lane}\n"
 }
 
@@ -219,8 +217,7 @@ test "every trade on all 40 floors on every day of 104 weeks is opened, kept and
   }
 
   tab = open_tab("/?site=mine")
-  tab.add_file("full.csv", "text/csv", text.bytes)
-  tab.type(css("input[type=file]"), "full.csv")
+  offer_file(tab, text)
   tab.reload()
   expect brushed(tab) == "floors 1–40, weeks 1–104"
     and cause_counts(tab) == ["20,800", "0", "0", "0"]
@@ -237,8 +234,7 @@ test "40 floors that were closed for all 104 weeks and a century more are opened
   }
 
   tab = open_tab("/?site=mine")
-  tab.add_file("closed.csv", "text/csv", text.bytes)
-  tab.type(css("input[type=file]"), "closed.csv")
+  offer_file(tab, text)
   tab.reload()
   expect brushed(tab) == "floors 1–40, weeks 1–104"
     and cause_counts(tab) == ["41", "160", "0", "39", "20,560"]

@@ -23,6 +23,19 @@ pub fn submit_records(tab: BrowserTab, text: Str) {
   tab.click("Open records")
 }
 
+// Puts a file called site.csv on the device, and chooses it or drops it on the form.
+pub fn offer_file(tab: BrowserTab, text: Str, is_dropped: Bool = false) {
+  tab.add_file("site.csv", "text/csv", text.bytes)
+  if is_dropped {
+    tab.drop_files(css(".drop-zone"), ["site.csv"])
+  } else {
+    choose_file(tab, "site.csv")
+  }
+}
+
+// Chooses a file that's already on the device.
+pub fn choose_file(tab: BrowserTab, name: Str) { tab.type(css("input[type=file]"), name) }
+
 // Points at the middle of one of Linden Court's days, on a floor that's counted from 1.
 pub fn point(tab: BrowserTab, surface: Str, floor: Int, day: Int) {
   box = tab.bounding_box(css(surface))
