@@ -1,17 +1,11 @@
 // What the page shows of the foreman's own records. Quay Lane's and Dock Street's figures were
 // worked out by hand.
-import test_tabs { BrowserTab, css, open_tab, wait }
+import test_tabs { css, open_tab, wait }
+import ./readings { days_lost_to, held_back, pace }
 import ./site_texts { dock_street, elm_wharf, quay_lane, twin_yard }
 import ./steps { cause_counts, open_records, saved_text, submit_records }
-import ./trades { Trade }
 
 with test_tabs
-
-fn pace(tab: BrowserTab) -> List<Text> { tab.texts(css(".pace :is(h2, p)")) }
-
-fn held_back(tab: BrowserTab, trade: Trade) -> List<Text> {
-  tab.texts(css(".held-back h2, .holdup[data-trade={trade.name}] .number"))
-}
 
 fn up_to(text: Str, date: Str) -> Text {
   lines = text.lines()
@@ -22,14 +16,15 @@ test "Elm Wharf reads as README.md says, whole and with its upper floors brushed
   tab = open_records(elm_wharf)
   expect cause_counts(tab) == ["7", "8", "1", "5"]
     and tab.texts(css(".waste b")) == ["6 floor-days"]
-  expect pace(tab)[0] == "Wiring set the pace"
-  expect pace(tab)[1]
+  expect pace(tab).verdict == "Wiring set the pace"
+  expect pace(tab).evidence
     .starts_with("The electricians took 3.0 days a floor. Concrete is next, at 2.0.")
-  expect held_back(tab, :wiring) == ["Most days were lost waiting for Wiring", "5 + 0"]
-  expect held_back(tab, :plaster)[1] == "1 + 0"
+  expect held_back(tab).verdict == "Most days were lost waiting for Wiring"
+  expect days_lost_to(tab, :wiring) == "5 + 0"
+  expect days_lost_to(tab, :plaster) == "1 + 0"
   tab.type("First floor", "3")
-  expect pace(tab)
-    == ["Too early to say who set the pace", "No trade has finished any of these floors."]
+  expect pace(tab).verdict == "Too early to say who set the pace"
+  expect pace(tab).evidence == "No trade has finished any of these floors."
 }
 
 test "Quay Lane is under way, and is counted up to its latest record" {
@@ -37,11 +32,11 @@ test "Quay Lane is under way, and is counted up to its latest record" {
   expect tab.texts(css(".under-way"))
     == ["Under way Counted up to Mon 22 Sep 2025, in week 4, with 0 of 3 floors done."]
   expect tab.is_visible("Where 27 floor-days went") and cause_counts(tab) == ["11", "10", "4", "2"]
-  expect pace(tab) == [
-    "Wiring set the pace",
-    "The electricians took 3.0 days a floor. Concrete and Plaster are next, at 2.0. Screed, Paint and Joinery are left out, with no floor finished here.",
-  ]
-  expect held_back(tab, :wiring) == ["Most days were lost waiting for Wiring", "5 + 2"]
+  expect pace(tab).verdict == "Wiring set the pace"
+  expect pace(tab).evidence
+    == "The electricians took 3.0 days a floor. Concrete and Plaster are next, at 2.0. Screed, Paint and Joinery are left out, with no floor finished here."
+  expect held_back(tab).verdict == "Most days were lost waiting for Wiring"
+  expect days_lost_to(tab, :wiring) == "5 + 2"
   expect tab.texts(css("tbody tr")) == [
     "Floor 2 Wed 17 Sep 2025 4 so far Wiring Left unfinished",
     "Floor 1 Tue 16 Sep 2025 1 Plaster Next crew elsewhere",
@@ -55,8 +50,8 @@ test "Quay Lane is under way, and is counted up to its latest record" {
 test "a brush counts no day after the latest, and marks only a spell that reaches it" {
   tab = open_records(quay_lane)
   tab.type("First floor", "2")
-  expect pace(tab)
-    == ["Too early to say who set the pace", "Only Concrete has finished any of these floors."]
+  expect pace(tab).verdict == "Too early to say who set the pace"
+  expect pace(tab).evidence == "Only Concrete has finished any of these floors."
   tab.visit("/?site=mine&weeks=4-999")
   expect cause_counts(tab) == ["1", "1", "1", "0"]
   expect tab.texts(css(".floor-bar")) == ["1", "1", "0"]
@@ -86,9 +81,10 @@ test "later days aren't shaded, and can't be pointed at or played through" {
 test "marking the wiring done passes the floor on to the plasterers" {
   tab = open_records(quay_lane.replace("2,Wiring", "2,Wiring,done"))
   expect cause_counts(tab) == ["11", "10", "0", "6"]
-  expect pace(tab)[0] == "No trade was slower than the rest"
-  expect held_back(tab, :plaster) == ["Most days were lost waiting for Plaster", "5 + 0"]
-  expect held_back(tab, :concrete)[1] == "0 + 4"
+  expect pace(tab).verdict == "No trade was slower than the rest"
+  expect held_back(tab).verdict == "Most days were lost waiting for Plaster"
+  expect days_lost_to(tab, :plaster) == "5 + 0"
+  expect days_lost_to(tab, :concrete) == "0 + 4"
 }
 
 test "work out of sequence is counted once, in whichever order it's written" {
@@ -96,8 +92,8 @@ test "work out of sequence is counted once, in whichever order it's written" {
   tab = open_records(lines.join("\n"))
   expect cause_counts(tab) == ["12", "10", "5", "0"]
   expect tab.texts(css(".summary"))[1].starts_with("Worked 4 days,")
-  expect pace(tab)[0] == "Plaster set the pace"
-  expect pace(tab)[1].starts_with("The plasterers took 4.0 days a floor.")
+  expect pace(tab).verdict == "Plaster set the pace"
+  expect pace(tab).evidence.starts_with("The plasterers took 4.0 days a floor.")
   forward = tab.screen()
   submit_records(tab, "{lines[0]}\n{lines[1..].reversed().join("\n")}")
   expect tab.screen() == forward
@@ -107,8 +103,8 @@ test "a crew on two floors has its days on either, and once on both" {
   tab = open_records(twin_yard)
   for (floors, days_a_floor) in [("2-2", "4.0"), ("1-1", "4.0"), ("1-2", "2.0")] {
     tab.visit("/?site=mine&floors={floors}")
-    expect pace(tab)[0] == "Wiring set the pace"
-    expect pace(tab)[1]
+    expect pace(tab).verdict == "Wiring set the pace"
+    expect pace(tab).evidence
       .starts_with("The electricians took {days_a_floor} days a floor. Concrete is next, at 1.0.")
     expect tab.texts(css(".summary"))[1].starts_with("Worked 4 days,")
     expect tab.texts(css(".record span + span"))[1] == "At work on floor 1"
@@ -117,8 +113,8 @@ test "a crew on two floors has its days on either, and once on both" {
 
 test "a day counts towards the pace though the crew was also on a floor that it hasn't finished" {
   tab = open_records(twin_yard.replace("1,Wiring,done", "1,Wiring"))
-  expect pace(tab)[0] == "Wiring set the pace"
-  expect pace(tab)[1].starts_with("The electricians took 4.0 days a floor.")
+  expect pace(tab).verdict == "Wiring set the pace"
+  expect pace(tab).evidence.starts_with("The electricians took 4.0 days a floor.")
 }
 
 test "Harbor Point opens again with the sample's findings, and isn't under way" {
@@ -129,17 +125,18 @@ test "Harbor Point opens again with the sample's findings, and isn't under way" 
   submit_records(tab, text)
   expect tab.texts(findings) == sample and tab.count(css(".under-way")) == 0
   expect cause_counts(tab) == ["386", "208", "35", "1,010"]
-  expect held_back(tab, :plaster) == ["Most days were lost waiting for Plaster", "331 + 18"]
+  expect held_back(tab).verdict == "Most days were lost waiting for Plaster"
+  expect days_lost_to(tab, :plaster) == "331 + 18"
 }
 
 test "partway through Harbor Point, the concreters don't set the pace by having climbed furthest" {
   tab = open_records(up_to(saved_text(open_tab("/")), "2026-06-17"))
   expect cause_counts(tab) == ["191", "121", "20", "555"]
-  expect pace(tab) == [
-    "Plaster set the pace",
-    "The plasterers took 6.6 days a floor. Paint is next, at 5.0. Joinery is left out, with no floor finished here.",
-  ]
-  expect held_back(tab, :wiring) == ["Most days were lost waiting for Wiring", "258 + 0"]
+  expect pace(tab).verdict == "Plaster set the pace"
+  expect pace(tab).evidence
+    == "The plasterers took 6.6 days a floor. Paint is next, at 5.0. Joinery is left out, with no floor finished here."
+  expect held_back(tab).verdict == "Most days were lost waiting for Wiring"
+  expect days_lost_to(tab, :wiring) == "258 + 0"
 }
 
 test "Linden Court's painters answer for floor 8 until they've finished it" {
@@ -158,10 +155,11 @@ test "Dock Street's closed days are wasted, and aren't held against the crews" {
   expect tab.is_visible("Where 54 floor-days went")
   expect cause_counts(tab) == ["15", "15", "1", "14", "9"]
   expect tab.texts(css(".waste b")) == ["24 floor-days"]
-  expect held_back(tab, :wiring) == ["Most days were lost waiting for Wiring", "13 + 5"]
-  expect held_back(tab, :screed)[1] == "2 + 0"
-  expect pace(tab)[0] == "Wiring and Plaster tied for setting the pace"
-  expect pace(tab)[1].starts_with("Each took 5.0 days a floor.")
+  expect held_back(tab).verdict == "Most days were lost waiting for Wiring"
+  expect days_lost_to(tab, :wiring) == "13 + 5"
+  expect days_lost_to(tab, :screed) == "2 + 0"
+  expect pace(tab).verdict == "Wiring and Plaster tied for setting the pace"
+  expect pace(tab).evidence.starts_with("Each took 5.0 days a floor.")
   expect tab.texts(css(".summary"))[0] == "Worked 6 days, and spent 11 off site."
 
   // The three crews that have started have 17, 11 and 10 days, and worked 15 of them.
@@ -188,7 +186,7 @@ test "on Christmas Day the built floors are closed, and the table's spells stop 
 test "a brush counts its own closed days, and keeps the fifth cause if it has none" {
   tab = open_records(dock_street)
   tab.visit("/?site=mine&floors=2-4&weeks=4-4")
-  expect cause_counts(tab) == ["2", "0", "0", "4", "4"] and held_back(tab, :wiring)[1] == "4 + 3"
+  expect cause_counts(tab) == ["2", "0", "0", "4", "4"] and days_lost_to(tab, :wiring) == "4 + 3"
   tab.visit("/?site=mine&weeks=1-1")
   expect cause_counts(tab) == ["2", "0", "0", "0", "0"]
 }
@@ -196,9 +194,9 @@ test "a brush counts its own closed days, and keeps the fifth cause if it has no
 test "with no closed day in its count, Dock Street has no fifth cause" {
   open_throughout = dock_street.lines().filter(line => not line.ends_with("closed")).join("\n")
   tab = open_records(open_throughout)
-  expect cause_counts(tab) == ["15", "15", "4", "20"] and held_back(tab, :wiring)[1] == "19 + 8"
-  expect pace(tab)[0] == "Wiring set the pace"
-  expect pace(tab)[1].starts_with("The electricians took 6.5 days a floor.")
+  expect cause_counts(tab) == ["15", "15", "4", "20"] and days_lost_to(tab, :wiring) == "19 + 8"
+  expect pace(tab).verdict == "Wiring set the pace"
+  expect pace(tab).evidence.starts_with("The electricians took 6.5 days a floor.")
   expect tab.count(css("[data-cause=closed]")) == 0
   before = tab.screen()
   submit_records(tab, "{open_throughout}\n2026-11-27,closed\n2026-12-31,closed")
@@ -208,7 +206,8 @@ test "with no closed day in its count, Dock Street has no fifth cause" {
 test "an untidy closed line that's given twice is counted and saved once" {
   tab = open_records(dock_street + "\n 2026-12-29 , CLOSED,,".repeat(2))
   expect cause_counts(tab) == ["15", "15", "0", "12", "12"]
-  expect pace(tab)[0] == "Plaster set the pace" and pace(tab)[1].contains("Wiring is next, at 4.5.")
+  expect pace(tab).verdict == "Plaster set the pace"
+    and pace(tab).evidence.contains("Wiring is next, at 4.5.")
   expect saved_text(tab).lines()[17..]
     == ["2026-12-28,closed", "2026-12-29,closed", "2026-12-30,2,Wiring,done"]
 }
@@ -255,8 +254,8 @@ test "where the only waste is a closed day, the page doesn't say that there was 
     "Hut,1\n2026-03-02,1,Concrete,done\n2026-03-06,closed\n2026-03-09,closed\n2026-03-10,1,Wiring"
   )
   expect cause_counts(tab) == ["2", "4", "0", "0", "1"]
-  expect tab.texts(css(".held-back :is(h2, p)"))
-    == ["Nobody held anyone up", "The only days lost here were those when the site was closed."]
+  expect held_back(tab).verdict == "Nobody held anyone up"
+  expect held_back(tab).evidence == "The only days lost here were those when the site was closed."
   expect tab.is_visible("No day was wasted here while the site was open.")
   expect tab.screen().contains("Closed days aren't listed either, since no trade answers for them.")
   tab.type("Last week", "1")

@@ -2,6 +2,7 @@
 import random
 import test_tabs { BrowserTab, css, open_tab }
 import ./calendar
+import ./readings { days_lost_to, pace }
 import ./site_texts { dock_street }
 import ./steps { open_records, saved_text, submit_records }
 
@@ -21,7 +22,7 @@ test "a forgotten done is pointed out above the chart, whatever the brush, and c
   ]
   expect tab.texts(css(warning)) == said
   expect tab.bounding_box(css(warning)).y < tab.bounding_box(css("#chart")).y
-  expect tab.texts(css(".holdup[data-trade=wiring] .number")) == ["33 + 0"]
+  expect days_lost_to(tab, :wiring) == "33 + 0"
   tab.type("First floor", "5")
   expect tab.texts(css(warning)) == said
 }
@@ -47,8 +48,8 @@ test "a hut that was plastered over unfinished concrete is warned of, and still 
   expect tab.texts(css(warning)) == [
     "Floor 1 has no “done” for Concrete, though a later trade has one. The findings may be wrong until it's added. There is 1 more like it.",
   ]
-  expect tab.texts(css(".holdup[data-trade=concrete] .number")) == ["1 + 0"]
-  expect tab.texts(css(".pace p")) == ["Only Plaster has finished any of these floors."]
+  expect days_lost_to(tab, :concrete) == "1 + 0"
+  expect pace(tab).evidence == "Only Plaster has finished any of these floors."
 }
 
 // On each of three floors, a trade may have no record, a day of work or a `done`, on any day.

@@ -1,4 +1,5 @@
 import test_tabs { BrowserTab, css, open_tab, wait }
+import ./readings { days_lost_to }
 import ./steps { brushed, cause_counts, open_linden_court }
 
 with test_tabs
@@ -68,7 +69,7 @@ test "a brush goes on from what the page showed when a replay ended" {
   tab.type("Joinery, days a floor", "9")
   expect brushed(tab) == "floors 1–10, weeks {replayed}"
   tab.click("Findings")
-  expect tab.texts(css(".holdup[data-trade=joinery] .number")) == [joinery]
+  expect days_lost_to(tab, :joinery) == joinery
 }
 
 test "so do a day and a tapped place that only the replay had" {
