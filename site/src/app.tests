@@ -1,4 +1,5 @@
 import test_tabs { css, open_blank_tab, open_tab }
+import ./grids { grid_of, plot_surface, point }
 import ./model
 import ./regions { Region, Span }
 import ./steps { open_linden_court }
@@ -18,11 +19,8 @@ test "a trade's line follows its records" {
 
 test "a spell is shaded on its own floor and days" {
   tab = open_linden_court()
-  plot = tab.bounding_box(css(".lines"))
   hitch = tab.bounding_box(css(".spell[data-cause=unfinished][data-trade=plaster]"))
-  expect ((hitch.x - plot.x) / plot.width * 65.0).round() == 33.0
-  expect (hitch.width / plot.width * 65.0).round() == 5.0
-  expect ((hitch.y - plot.y) / plot.height * 10.0).round() == 2.0
+  expect grid_of(tab).days_under(hitch) == (33, 37) and grid_of(tab).floors_under(hitch) == (8, 8)
 }
 
 // Each floor has 18 days of work and 13 of drying. Plaster starts a day after the wiring is done,
@@ -60,8 +58,7 @@ test "the bars and the sentence say what the figures do" {
 test "the cursor and the lines' labels stand on their days" {
   tab = open_linden_court()
   tab.type("Day", "34")
-  plot = tab.bounding_box(css(".lines"))
-  expect ((tab.bounding_box(css(".day-cursor")).x - plot.x) / plot.width * 65.0).round() == 34.0
+  expect grid_of(tab).days_under(tab.bounding_box(css(".day-cursor"))) == (34, 34)
 
   // The plasterers reach the roof after 46 of the 65 days.
   expect (tab.attribute(css(".line-label[data-trade=plaster]"), "style") else "").contains(
@@ -83,7 +80,7 @@ test "picking out a trade lights its work and the days it answers for, but not i
 test "the page fits a phone, even with the last floor's readout open" {
   tab = open_linden_court()
   tab.resize(360, 740)
-  steps.point(tab, ".plot .surface", 10, 32)
+  point(tab, plot_surface, 10, 32)
   expect tab.is_visible(css(".readout")) and not tab.overflows_horizontally(css("html"))
   tab.click("What if…")
   expect not tab.overflows_horizontally(css("html"))

@@ -1,44 +1,41 @@
 import test_tabs { BrowserTab, css, open_tab }
-import ./steps { brushed, cause_counts, drag, open_linden_court, point }
+import ./grids { drag, grid_of, plot_surface, point }
+import ./steps { brushed, cause_counts, open_linden_court }
 
 with test_tabs
-
-const plot = ".plot .surface"
 
 // In days 30 to 39, floor 8 has 1 + 3 days of work, 5 left unfinished and 1 ready. Floor 9 has 1 of
 // drying, 3 of wiring and 6 ready. The screeders are blocked on days 38 and 39.
 test "a drag in either direction redraws the causes for its floors and weeks" {
   for (from, to) in [((8, 31), (9, 38)), ((9, 38), (8, 31))] {
     tab = open_linden_court()
-    drag(tab, plot, from, to)
+    drag(tab, plot_surface, from, to)
     expect brushed(tab) == "floors 8–9, weeks 7–8"
     expect cause_counts(tab) == ["7", "1", "5", "7"]
     expect tab.texts(css(".holdup[data-trade=plaster]")) == ["Plaster 12 + 2"]
     expect tab.value("First floor") == "8" and tab.value("Last week") == "8"
 
-    (area, frame) = (tab.bounding_box(css(plot)), tab.bounding_box(css(".brush")))
-    expect ((frame.x - area.x) / area.width * 65.0).round() == 30.0
-    expect ((frame.y - area.y) / area.height * 10.0).round() == 1.0
-    expect (frame.width / area.width * 65.0).round() == 10.0
-    expect (frame.height / area.height * 10.0).round() == 2.0
+    (grid, frame) = (grid_of(tab), tab.bounding_box(css(".brush")))
+    expect tab.bounding_box(css(plot_surface)) == grid.box
+    expect grid.days_under(frame) == (30, 39) and grid.floors_under(frame) == (8, 9)
   }
 }
 
 test "a drag that leaves the chart stops at its edge" {
   tab = open_linden_court()
-  drag(tab, plot, (8, 31), (12, 70))
+  drag(tab, plot_surface, (8, 31), (12, 70))
   expect brushed(tab) == "floors 8–10, weeks 7–13"
 }
 
 test "Escape gives up a drag for good, and then clears the brush" {
   tab = open_linden_court()
-  drag(tab, plot, (1, 0), (2, 9))
-  point(tab, plot, 5, 20)
+  drag(tab, plot_surface, (1, 0), (2, 9))
+  point(tab, plot_surface, 5, 20)
   tab.pointer_down()
-  point(tab, plot, 6, 30)
+  point(tab, plot_surface, 6, 30)
   expect brushed(tab) == "floors 5–6, weeks 5–7"
   tab.press("escape")
-  point(tab, plot, 7, 40)
+  point(tab, plot_surface, 7, 40)
   tab.pointer_up()
   expect brushed(tab) == "floors 1–2, weeks 1–2"
   tab.press("escape")
@@ -62,11 +59,11 @@ test "a click on a week's bar brushes that week, and a second click or one Escap
 
 test "a second finger is ignored, and an interrupted touch changes nothing" {
   tab = open_linden_court()
-  tab.finger_down(css(plot), 10.0, 10.0)
-  tab.finger_move(css(plot), 110.0, 10.0)
+  tab.finger_down(css(plot_surface), 10.0, 10.0)
+  tab.finger_move(css(plot_surface), 110.0, 10.0)
   during = brushed(tab)
   expect during.starts_with("floor 10, weeks 1–")
-  tab.finger_down(css(plot), 300.0, 200.0, finger: 2)
+  tab.finger_down(css(plot_surface), 300.0, 200.0, finger: 2)
   tab.finger_up(finger: 2)
   expect brushed(tab) == during
   tab.cancel_touch()
@@ -111,7 +108,7 @@ fn brush_by(way: Way, last_week: Int) -> BrowserTab {
       tab.type("Last week", "{last_week}")
     }
     :link => {}
-    :plot => drag(tab, plot, (8, 0), (10, last_day))
+    :plot => drag(tab, plot_surface, (8, 0), (10, last_day))
     :margins => {
       drag(tab, ".week-bars .surface", (5, 0), (5, last_day))
       drag(tab, ".tower .surface", (8, 30), (10, 30))

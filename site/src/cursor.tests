@@ -1,9 +1,8 @@
 import test_tabs { BrowserTab, css, open_tab, wait }
-import ./steps { brushed, open_linden_court, point }
+import ./grids { drag, plot_surface, point }
+import ./steps { brushed, open_linden_court }
 
 with test_tabs
-
-const plot = ".plot .surface"
 
 fn date(tab: BrowserTab) -> Text { tab.texts(css(".date")).join("") }
 
@@ -22,17 +21,17 @@ test "the tower shows each floor as it was on the chosen day" {
 test "pointing at a day explains it, and only a click keeps the tower there" {
   tab = open_linden_court()
   tab.type("Day", "0")
-  point(tab, plot, 9, 39)
+  point(tab, plot_surface, 9, 39)
   expect tab.texts(css(".readout"))
     == ["Floor 9 · Fri 24 Apr It was ready for the plasterers, who were on floor 8."]
-  point(tab, plot, 8, 34)
+  point(tab, plot_surface, 8, 34)
   expect tab.has_text(css(".readout"), "The plasterers had left it unfinished, and were off site.")
-  point(tab, plot, 1, 10)
+  point(tab, plot_surface, 1, 10)
   expect tab.has_text(css(".readout"), "who hadn't started on site.")
   tab.hover(css("h1"))
   expect date(tab) == "Mon 2 Mar" and tab.count(css(".readout")) == 0
 
-  point(tab, plot, 1, 5)
+  point(tab, plot_surface, 1, 5)
   expect tab.has_text(css(".readout"), "The concrete was drying, which isn't waste.")
   tab.pointer_down()
   tab.pointer_up()
@@ -69,17 +68,17 @@ test "opening a shorter site stops the playing" {
 test "the tower brushes floors and leaves the weeks alone" {
   tab = open_linden_court()
   tab.type("Last week", "9")
-  steps.drag(tab, ".tower .surface", (6, 30), (3, 40))
+  drag(tab, ".tower .surface", (6, 30), (3, 40))
   expect brushed(tab) == "floors 3–6, weeks 1–9"
-  steps.drag(tab, ".tower .surface", (8, 30), (8, 30))
+  drag(tab, ".tower .surface", (8, 30), (8, 30))
   expect brushed(tab) == "floor 8, weeks 1–9"
-  steps.drag(tab, ".tower .surface", (8, 30), (8, 30))
+  drag(tab, ".tower .surface", (8, 30), (8, 30))
   expect brushed(tab) == "floors 1–10, weeks 1–9"
 }
 
 test "a press on floor 20 can be let go after a lower tower is opened" {
   tab = open_tab("/?site=2")
-  tab.point_at(css(plot), 20.0, 5.0)
+  tab.point_at(css(plot_surface), 20.0, 5.0)
   tab.pointer_down()
   tab.press_in("Linden Court", "enter")
   tab.pointer_up()

@@ -1,6 +1,7 @@
 // What the page shows of the foreman's own records. Quay Lane's and Dock Street's figures were
 // worked out by hand.
 import test_tabs { css, open_tab, wait }
+import ./grids { grid_of, plot_surface, point }
 import ./readings { days_lost_to, held_back, pace }
 import ./site_texts { dock_street, elm_wharf, quay_lane, twin_yard }
 import ./steps { cause_counts, open_records, saved_text, submit_records }
@@ -63,12 +64,12 @@ test "a brush counts no day after the latest, and marks only a spell that reache
 // The latest record is on the 16th of the chart's 20 days.
 test "later days aren't shaded, and can't be pointed at or played through" {
   tab = open_records(quay_lane)
-  plot = tab.bounding_box(css(".lines"))
-  ends = tab.bounding_boxes(css(".spell")).map(box => (box.x + box.width - plot.x) / plot.width)
-  expect ends.map(end => (end * 20.0).round()).max() == 16.0
-  tab.point_at(css(".plot .surface"), plot.width * 15.5 / 20.0, plot.height / 2.0)
+  grid = grid_of(tab)
+  expect (grid.days, grid.floors) == (20, 3)
+  expect tab.bounding_boxes(css(".spell")).map(box => grid.days_under(box).1).max() == 15
+  point(tab, plot_surface, 2, 15)
   expect tab.has_text(css(".readout"), "The electricians had left it unfinished")
-  tab.point_at(css(".plot .surface"), plot.width * 16.5 / 20.0, plot.height / 2.0)
+  point(tab, plot_surface, 2, 16)
   tab.pointer_down()
   tab.pointer_up()
   expect tab.count(css(".readout")) == 0 and tab.texts(css(".date")) == ["Mon 22 Sep 2025"]
@@ -233,15 +234,12 @@ test "closed days are shaded and explained on the chart, and picked out for no t
     == ["Drying", "Left unfinished", "Next crew elsewhere", "Site closed"]
   expect tab.texts(css(".cause"))[4]
     == "Site closed Nobody could work, so no trade is blamed. 9 17%"
-  plot = tab.bounding_box(css(".lines"))
-  days = tab.bounding_boxes(css(".spell[data-cause=closed]")).map(box => {
-    (((box.x - plot.x) / plot.width * 25.0).round(), (box.width / plot.width * 25.0).round())
-  })
-
-  expect days == List.filled(3, (18.0, 3.0))
+  (grid, closed) = (grid_of(tab), tab.bounding_boxes(css(".spell[data-cause=closed]")))
+  expect (grid.days, grid.floors) == (25, 4)
+  expect closed.map(box => grid.days_under(box)) == List.filled(3, (18, 20))
   expect tab.texts(css(".floor-bar")) == ["12", "13", "14", "0"]
   expect steps.bar_parts(tab, ".floor-bar:nth-of-type(2) .parts", 14) == "4 1 5 3"
-  tab.point_at(css(".plot .surface"), plot.width * 19.5 / 25.0, plot.height * 2.5 / 4.0)
+  point(tab, plot_surface, 2, 19)
   expect tab.texts(css(".readout"))
     == ["Floor 2 · Fri 25 Dec The site was closed, which is put down to no trade."]
   tab.click(css(".holdup[data-trade=wiring]"))

@@ -1,5 +1,6 @@
 import random
 import test_tabs { BrowserTab, css, open_tab }
+import ./grids { grid_of }
 import ./links
 import ./plans { CrewPlan }
 import ./site_texts { quay_lane }
@@ -47,27 +48,24 @@ test "all six names can be read for random replays, in any window" {
 test "a name that has had to move has a stem from its own line's end" {
   tab = open_tab("/?site=2&crews=100x9-10x4-20x4-30x3-45x4-55x9")
   tab.resize(390, 800)
-  (plot, name) =
-    (tab.bounding_box(css(".lines")), tab.bounding_box(css(".line-label[data-trade=concrete]")))
+  (grid, name) = (grid_of(tab), tab.bounding_box(css(".line-label[data-trade=concrete]")))
   stem = tab.bounding_box(css(".stem[data-trade=concrete] line"))
 
   // The concreters start on day 100, and reach the roof after 178 more of the chart's 335.
-  expect (stem.x + stem.width - plot.x - 278.0 / 335.0 * plot.width).abs() < 1.0
+  expect grid.days == 335 and (stem.x + stem.width - grid.x_of(278)).abs() < 1.0
   expect stem.width > 20.0 and (name.x + name.width / 2.0 - stem.x).abs() < 1.0
 }
 
-// The chart has 20 days and 3 floors.
 test "a line that stops short of the roof is named where it stops" {
   tab = open_records(quay_lane)
   expect tab.texts(css(".tip-label")) == ["Plaster", "Wiring", "Concrete"]
   expect tab.count(css(".line-label")) == 0
-  plot = tab.bounding_box(css(".lines"))
-  for (trade, day, height) in [
-    ("concrete", 16.0, 2.5), ("wiring", 12.0, 1.5), ("plaster", 14.0, 1.0),
-  ] {
+  grid = grid_of(tab)
+  expect (grid.days, grid.floors) == (20, 3)
+  for (trade, day, height) in [("concrete", 16, 2.5), ("wiring", 12, 1.5), ("plaster", 14, 1.0)] {
     name = tab.bounding_box(css("[data-trade={trade}] > .tip-label"))
-    expect (name.x + name.width + 10.0 - plot.x - day / 20.0 * plot.width).abs() < 2.0
-    expect (name.y + name.height / 2.0 - plot.y - (3.0 - height) / 3.0 * plot.height).abs() < 2.0
+    expect (name.x + name.width + 10.0 - grid.x_of(day)).abs() < 2.0
+    expect (name.y + name.height / 2.0 - grid.y_of(height)).abs() < 2.0
   }
 }
 

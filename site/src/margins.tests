@@ -1,5 +1,6 @@
 import test_tabs { css }
-import ./steps { brushed, drag, open_linden_court }
+import ./grids { drag }
+import ./steps { brushed, open_linden_court }
 
 with test_tabs
 

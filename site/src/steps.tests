@@ -36,20 +36,6 @@ pub fn offer_file(tab: BrowserTab, text: Str, is_dropped: Bool = false) {
 // Chooses a file that's already on the device.
 pub fn choose_file(tab: BrowserTab, name: Str) { tab.type(css("input[type=file]"), name) }
 
-// Points at the middle of one of Linden Court's days, on a floor that's counted from 1.
-pub fn point(tab: BrowserTab, surface: Str, floor: Int, day: Int) {
-  box = tab.bounding_box(css(surface))
-  x = (F64(day) + 0.5) / 65.0 * box.width
-  tab.point_at(css(surface), x, (10.5 - F64(floor)) / 10.0 * box.height)
-}
-
-pub fn drag(tab: BrowserTab, surface: Str, from: (Int, Int), to: (Int, Int)) {
-  point(tab, surface, from.0, from.1)
-  tab.pointer_down()
-  point(tab, surface, to.0, to.1)
-  tab.pointer_up()
-}
-
 // The brushed floors and weeks, as the sliders name them.
 pub fn brushed(tab: BrowserTab) -> Text {
   tab.texts(css(".span-slider b")).join(", ").lower_ascii()

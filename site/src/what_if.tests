@@ -1,4 +1,5 @@
 import test_tabs { BrowserTab, css, open_tab, wait }
+import ./grids { plot_surface }
 import ./readings { days_lost_to }
 import ./steps { brushed, cause_counts, open_linden_court }
 
@@ -76,7 +77,7 @@ test "so do a day and a tapped place that only the replay had" {
   tab = open_linden_court()
   tab.click("What if…")
   tab.type("Joinery, days a floor", "9")
-  plot = css(".plot .surface")
+  plot = css(plot_surface)
   tab.finger_down(plot, tab.bounding_box(plot).width * 0.9, 10.0)
   tab.finger_up()
   expect tab.count(css(".readout")) == 1
