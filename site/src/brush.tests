@@ -87,7 +87,7 @@ test "the headline stays about the whole tower" {
   expect tab.texts(css(".headline h2 > *")) == ["90%", "46%"]
 }
 
-test "a brush over nothing says so" {
+test "a brush where no floor was under way says so, and gives 0% for each cause" {
   tab = open_linden_court()
   tab.type("First floor", "9")
   tab.type("Last week", "2")

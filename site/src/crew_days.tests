@@ -20,7 +20,7 @@ test "each crew's days are told, with who blocked it" {
   expect steps.bar_parts(tab, ".crew[data-trade=plaster] .bar", 35) == "30 5"
 }
 
-test "only the brushed floors and weeks count" {
+test "a crew's days are counted only on the brushed floors and weeks" {
   tab = open_linden_court()
   tab.type("First floor", "8")
   tab.type("Last week", "8")

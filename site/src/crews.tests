@@ -29,13 +29,13 @@ test "a crew that got a floor late isn't blamed for passing the delay on" {
   expect crew_status_if_site_open(logs, :screed, 12) == :blocked(1, :wiring)
 }
 
-test "it's still blamed for the days that it would have needed anyway" {
+test "a crew that got a floor late is blamed for the days that it would have needed anyway" {
   logs = [floor_log("C....WP...S"), floor_log(".C....WWWPPPPP...S")]
   expect crew_status_if_site_open(logs, :screed, 11) == :blocked(1, :plaster)
   expect crew_status_if_site_open(logs, :screed, 12) == :blocked(1, :wiring)
 }
 
-test "it has no excuse until it has finished the floor" {
+test "a crew that got a floor late has no excuse until it has finished that floor" {
   logs = [floor_log("C....WP...S"), floor_log(".C....WWWpppp")]
   expect crew_status_if_site_open(logs, :screed, each(11, 12)) == :blocked(1, :plaster)
 }
@@ -138,7 +138,7 @@ test "a crowded site agrees with the model on every crew's every day" (
   expect_as_modeled(plan.records())
 }
 
-test "records that are repeated and out of order give the same answers" {
+test "repeating and reordering the records changes no crew's status" {
   logs = sites.numbered(each(3, 12)).plan.records()
   jumbled = logs.map(log => FloorLog(log.visits.reversed() + log.visits))
   for trade in Trade.all {

@@ -15,7 +15,7 @@ test "the longest waits come first, and each leads to its place on the chart" {
   expect tab.texts(css(".readout b")) == ["Floor 10 · Wed 22 Apr"]
 }
 
-test "a wait is cut to the brush" {
+test "a wait in the table is cut to the brush" {
   tab = open_linden_court()
   tab.type("First week", "9")
   expect tab.texts(css("tbody tr")) == ["Floor 10 Mon 27 Apr 3 Plaster Next crew elsewhere"]

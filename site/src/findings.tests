@@ -11,7 +11,7 @@ fn findings_for(floors: Span, days: Span) -> Findings {
   Findings(sample(), Region { floors, days })
 }
 
-test "the whole sample is counted" {
+test "electricians who leave a floor answer for its empty days and for the crews behind them" {
   found = Findings(sample(), tallies.whole(sample()))
   expect found.floors == FloorTally { working: 8, drying: 12, unfinished: 5, ready: 2, closed: 0 }
   expect most_waited_for(found.holdups) == [Holdup { trade: :wiring, floor_days: 5, crew_days: 7 }]
@@ -21,7 +21,7 @@ test "the whole sample is counted" {
   expect found.crews[2].blocked_by == [0, 6, 0, 0, 0, 0]
 }
 
-test "another floor was held up by another trade" {
+test "a brush of one floor names the trade that held that floor up" {
   found = findings_for(Span.between(0, 0), Span.of_first(14))
   expect most_waited_for(found.holdups) == [Holdup { trade: :screed, floor_days: 2, crew_days: 0 }]
 }
@@ -37,12 +37,12 @@ test "where floors only dried, nobody held anyone up" {
   expect most_waited_for(found.holdups).is_empty()
 }
 
-test "an empty region has nothing in it" {
+test "a region with no floors has no floor-days or crew-days" {
   found = findings_for(Span.of_first(0), Span.of_first(14))
   expect found.floors.total() == 0 and found.crews.all(crew => crew.total() == 0)
 }
 
-test "trades that tie share the blame" {
+test "trades that tie for the most days lost are all named" {
   paint = Holdup { trade: :paint, floor_days: 4, crew_days: 0 }
   screed = Holdup { trade: :screed, floor_days: 1, crew_days: 3 }
   expect most_waited_for([screed, Holdup { ..paint, floor_days: 3 }, paint]) == [screed, paint]

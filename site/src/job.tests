@@ -62,7 +62,7 @@ test "a brush counts no day after the latest, and marks only a spell that reache
 }
 
 // The latest record is on the 16th of the chart's 20 days.
-test "later days aren't shaded, and can't be pointed at or played through" {
+test "days after the latest record aren't shaded, and can't be pointed at or played through" {
   tab = open_records(quay_lane)
   grid = grid_of(tab)
   expect (grid.days, grid.floors) == (20, 3)

@@ -57,7 +57,7 @@ test "the first records to be typed stay in their field when another tab keeps s
 
 type FirstChange = typed_and_deleted | indented | new_line | refused_file
 
-test "a first form stays open once it's been changed in any way, when another tab keeps records" {
+test "a form that's been changed in any way stays open when another tab keeps the first records" {
   first = open_tab("/?site=mine")
   match each(FirstChange.all) {
     :typed_and_deleted => for text in ["Hut", ""] { first.type("Records", text) }
@@ -70,7 +70,7 @@ test "a first form stays open once it's been changed in any way, when another ta
   expect first.count(css("form")) == 1 and first.count(css(".board")) == 1
 }
 
-test "a first form that was never changed closes when another tab keeps records" {
+test "a form that was never changed closes when another tab keeps the first records" {
   first = open_tab("/?site=mine")
   first.click("Open records")
   expect first.has_text(css("form [role=alert]"), "There are no records")
@@ -92,7 +92,7 @@ test "a stale field that's refused asks nothing until it has been corrected" {
 }
 
 // A tab that's frozen isn't told of another's writes.
-test "lines that a tab hasn't heard of are safe too" {
+test "a tab that missed another's save doesn't replace those lines unasked" {
   (tab, is_changed) = (editing(dock_street), each(false, true))
   if is_changed { tab.type("Records", one_more) }
   tab.store(:local, "records", json.encode<Text>(two_more), is_heard: false)
@@ -175,14 +175,14 @@ test "a file opens at once if no records are kept, or if it's the kept text" {
   expect not is_asking(tab) and tab.count(css("form")) == 0
 }
 
-test "kept text that can't be opened isn't lost to a file without a yes either" {
+test "kept text that can't be opened isn't lost to a file without a yes" {
   tab = open_tab("/?site=mine")
   tab.store(:local, "records", `"Quay Lane,99"`)
   offer_file(tab, twin_yard)
   expect tab.has_text(css("dialog"), "Replace the kept records?")
 }
 
-test "the question fits a phone, Escape only declines it, and the file can be chosen again" {
+test "the question about a file fits a phone, Escape only declines it, and it can be put again" {
   tab = editing(dock_street.replace("Dock Street", "Dock".repeat(40)))
   tab.resize(320, 740)
   tab.type("First floor", "2")

@@ -27,12 +27,12 @@ test "a forgotten done is pointed out above the chart, whatever the brush, and c
   expect tab.texts(css(warning)) == said
 }
 
-test "so is a trade with no records on the floor" {
+test "a trade with no records on a floor that later trades have finished is pointed out" {
   lines = linden_court().lines().filter(line => not line.contains(",1,Screed"))
   expect open_records(lines.join("\n")).has_text(css(warning), "Floor 1 has no “done” for Screed,")
 }
 
-test "of several, the lowest floor's earliest trade is named, and the rest are counted" {
+test "of several missing dones, the lowest floor's earliest is named, and the rest are counted" {
   tab = open_records(dock_street)
   expect tab.count(css(warning)) == 0
   submit_records(tab, "{dock_street}\n2026-12-29,2,Plaster")

@@ -28,7 +28,7 @@ test "five trades can tie for the pace, but six can't" {
     == [:concrete, :wiring, :plaster, :screed, :joinery]
 }
 
-test "with no records, it's too early to say" {
+test "with no records, it's too early to say who set the pace" {
   found = Standings(Survey([], 0), Span.of_first(0))
   expect found.setters.is_empty() and found.is_too_early()
 }
@@ -50,7 +50,7 @@ test "the trade that has climbed furthest doesn't set the pace for that" {
   expect upstairs.is_too_early() and upstairs.setters.is_empty()
 }
 
-test "trades that have finished different numbers of floors can tie" {
+test "trades that have finished different numbers of floors can tie for the pace" {
   found = standings_so_far(["CC....WW", "..CC"], Span.of_first(2))
   expect found.setters.is_empty() and found.next.size == 2 and not found.is_too_early()
 }
@@ -75,7 +75,7 @@ test "with no mishaps, the pace is set by those that take the most days a floor"
     == if expected.size == 6 { [] } else { expected }
 }
 
-test "any floors of any replay agree with a second way of counting" (
+test "the pace setters on any floors of any replay agree with a second way of counting" (
   site: u8,
   crews: [CrewPlan; 6],
   ends: [u8; 2],

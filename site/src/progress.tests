@@ -78,7 +78,10 @@ test "an untidy job is counted as a walk through its days counts it" (seed: Int,
 }
 
 // Some of the days are before week 1 or after the latest record.
-test "so is one that was closed on some of the days when nobody worked" (seed: Int, ends: [u8; 2]) {
+test "an untidy job with closed days is counted as a walk through its days counts it" (
+  seed: Int,
+  ends: [u8; 2],
+) {
   lines = untidy_job(seed)
   var rng = random.stream(seed, 1), closed = List<Int>(), walked = walk.walk(lines, 5)
   for day in -10..100 {

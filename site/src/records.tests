@@ -17,7 +17,7 @@ test "week 1 is the earliest record's week, and weekends are skipped" {
   expect found.logs == ["..CC....WWW.PP", "....CC.....w", "...............c"].map(floor_log)
 }
 
-test "order, repeats, capitals, blank lines, spaces, commas, line ends and a mark are ignored" {
+test "order, repeats, capitals, blank lines, spaces, commas, line ends and a byte-order mark are ignored" {
   lines = quay_lane.lines()[1..]
   records = each(
     lines.reversed().join("\n"),
@@ -213,7 +213,10 @@ test "any site that's saved opens with the same statuses on the same dates" (num
   expect_same_when_reopened(sites.numbered(number).records())
 }
 
-test "so does any replay" (number: u8, crews: [CrewPlan; 6]) {
+test "any replay that's saved opens with the same statuses on the same dates" (
+  number: u8,
+  crews: [CrewPlan; 6],
+) {
   site = sites.numbered(number)
   expect_same_when_reopened(Site { ..site, plan: Plan { ..site.plan, crews } }.records())
 }

@@ -13,7 +13,7 @@ fn is_quay_lane_open(tab: BrowserTab) -> Bool {
 
 expect example == elm_wharf
 
-test "with no records kept, it asks for them, and shows an example that can be opened" {
+test "with no records kept, the page asks for them, and shows an example that can be opened" {
   tab = open_tab("/")
   tab.click("My records")
   wait(1s)
@@ -126,7 +126,7 @@ test "work on a closed date is refused, and the closed line is named too" {
   expect tab.has_text(css("form [role=alert]"), ", or else “date,closed”.")
 }
 
-test "the text comes back as it was written, and can be corrected or left alone" {
+test "the kept text comes back to the field as it was written, and can be corrected or left alone" {
   tab = open_records(quay_lane.upper_ascii())
   tab.type("First floor", "2")
   tab.click("Edit records")

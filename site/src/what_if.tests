@@ -73,7 +73,7 @@ test "a brush goes on from what the page showed when a replay ended" {
   expect days_lost_to(tab, :joinery) == joinery
 }
 
-test "so do a day and a tapped place that only the replay had" {
+test "a day and a tapped place that only a replay had don't come back with the next replay" {
   tab = open_linden_court()
   tab.click("What if…")
   tab.type("Joinery, days a floor", "9")
@@ -96,7 +96,7 @@ test "a link that brushes only floors counts the weeks that a replay adds" {
   expect brushed(tab) == "floors 8–10, weeks 1–24"
 }
 
-test "changes don't follow you to another site" {
+test "changes to the crews don't follow you to another site" {
   tab = open_linden_court()
   tab.click("What if…")
   tab.type("Paint, days a floor", "9")
