@@ -19,8 +19,10 @@ test "Elm Wharf reads as README.md says, whole and with its upper floors brushed
     and tab.texts(css(".waste b")) == ["6 floor-days"]
   expect pace(tab).verdict == "Wiring set the pace"
   expect pace(tab).evidence
-    .starts_with("The electricians took 3.0 days a floor. Concrete is next, at 2.0.")
+    == "The electricians took 3.0 days a floor. Concrete is next, at 2.0. Plaster, Screed, Paint and Joinery are left out, with no floor finished here."
   expect held_back(tab).verdict == "Most days were lost waiting for Wiring"
+  expect held_back(tab).evidence
+    == "Floors stood empty for 5 floor-days waiting for the electricians."
   expect days_lost_to(tab, :wiring) == "5 + 0"
   expect days_lost_to(tab, :plaster) == "1 + 0"
   tab.type("First floor", "3")
