@@ -78,6 +78,16 @@ test "a form that was never changed closes when another tab keeps the first reco
   expect first.count(css("form")) == 0 and first.count(css(".board")) == 1
 }
 
+test "pasting the kept text over itself is no change, so the form closes once that's mended" {
+  tab = open_tab("/?site=mine")
+  tab.store(:local, "records", `"Hut,99"`)
+  tab.press_in("Records", "ctrl+a")
+  tab.paste("Records", "Hut,99")
+  expect tab.value("Records") == "Hut,99"
+  tab.store(:local, "records", json.encode<Text>(elm_wharf))
+  expect tab.count(css("form")) == 0 and tab.count(css(".board")) == 1
+}
+
 test "a stale field that's refused asks nothing until it has been corrected" {
   (first, second) = (editing(elm_wharf), open_tab("/?site=mine"))
   first.type("Records", "{elm_wharf}\n2026-09-19,3,Concrete")

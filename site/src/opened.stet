@@ -2,11 +2,11 @@
 import ./findings { Findings }
 import ./my_records
 import ./plans { CrewPlan, Plan }
+import ./progress
 import ./records { Records }
 import ./sites { Site }
 import ./tallies
 import ./trades { Trade }
-import ./progress
 
 pub type Source = made_up(MadeUp) | mine
 

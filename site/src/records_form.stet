@@ -52,12 +52,16 @@ pub view RecordsForm(on.open) {
     @draft = @draft.following(my_records.kept_text)
   }
 
+  fn stay_open_if_changed() {
+    if @draft.is_changed() { @is_editing = true }
+  }
+
   // A file only goes into the field if it needs correcting.
   fn open_draft(take offered: Draft) {
     @problem = none
     is_kept = await my_records.keep(offered) catch refusal {
-      if offered.is_changed() { @is_editing = true }
       (@draft, @problem) = (offered, words.refusal(refusal))
+      stay_open_if_changed()
       return
     }
 
@@ -87,7 +91,7 @@ pub view RecordsForm(on.open) {
           id="records"
           aria-label="Records"
           value={edit @draft.text}
-          on.input={@is_editing = true}
+          on.input={stay_open_if_changed()}
         />
       </div>
       if @problem is some(problem) { <p class="alert danger" role="alert">{problem}</p> }
